@@ -1,0 +1,19 @@
+# Notes
+
+## Open questions
+- **How much is "much faster"?** I took it to be more than twice as fast as the median of your last
+  nine keystrokes.
+- **Can a wrong key count as running?** The spec makes each keystroke a footfall, so it can. Hitting
+  two keys with one finger in front of a judge earns a warning.
+- **What about a laggy connection?** A terminal doesn't say when a key was struck, so keys are timed
+  as they arrive. Keys that a network holds up and delivers together look like a burst.
+
+## Rules that must always hold
+1. Only the right character moves me forward, and it always moves me exactly one step.
+2. I'm warned only for a recorded burst, and only by a judge who had a clear line of sight to it.
+3. I'm disqualified when three different judges have warned me, and never otherwise.
+4. A steady rhythm is never called running, however fast it is, and nor is picking it up again after
+   a pause.
+5. A rival between me and a judge hides me from that judge.
+6. Once I've finished or been disqualified, no key changes my result.
+7. The report names every word in which I broke stride, and no other.
