@@ -1,0 +1,59 @@
+// Tells walking from running, by the gaps between keystrokes.
+
+// How many of the latest gaps make up the recent rhythm.
+pub const window = 9
+
+// A rhythm takes this many gaps to establish. Until then, nothing counts as running.
+const warm_up = 5
+
+// One keystroke's timing: the gap since the one before, and the usual gap at that moment.
+pub data Stride { gap: Duration, beat: Duration? }
+
+// A burst is a keystroke more than twice as fast as the beat.
+pub fn Stride.is_burst(self) -> Bool { @beat is some(beat) and @gap * 2 < beat }
+
+// The median gap. A mean would let one pause make all the ordinary keys after it look like a
+// sprint. Of two middle gaps this takes the shorter, which favors the walker.
+fn beat_of(recent: [Duration]) -> Duration? {
+  if recent.size < warm_up { return none }
+  recent.sorted()[(recent.size - 1) / 2]
+}
+
+// Measures a gap against the `recent` ones before it.
+pub fn measure(gap: Duration, recent: [Duration]) -> Stride {
+  claim result.gap == gap
+  claim result.is_burst() == outruns(gap, recent)
+
+  proof splits_at_median(recent.sorted(), gap * 2)
+  Stride { gap, beat: beat_of(recent) }
+}
+
+// The rule, with no median: most of the recent gaps were more than twice as long as this one.
+pub spec fn outruns(gap: Duration, recent: [Duration]) -> Bool {
+  recent.size >= 5 and recent.count(earlier => earlier > gap * 2) * 2 > recent.size
+}
+
+// A walker who keeps near their pace isn't running, even after two pauses of any length.
+pub proof fn pauses_are_forgiven(gap: Duration, recent: [Duration]) {
+  require recent.count(earlier => earlier > gap * 2) <= 2
+  claim not measure(gap, recent).is_burst()
+}
+
+// In a sorted list, most gaps are over a limit exactly when the middle one is.
+proof fn splits_at_median(gaps: [Duration], limit: Duration) {
+  require gaps.is_sorted()
+  claim if not gaps.is_empty() {
+    (gaps[(gaps.size - 1) / 2] > limit) == (gaps.count(gap => gap > limit) * 2 > gaps.size)
+  }
+
+  if gaps.is_empty() { return }
+  middle = (gaps.size - 1) / 2
+  cut = if gaps[middle] > limit { middle } else { middle + 1 }
+  prove gaps == gaps[..cut] + gaps[cut..]
+  count_join(gaps[..cut], gaps[cut..], gap => gap > limit)
+  if gaps[middle] > limit {
+    prove gaps[cut..].count(gap => gap > limit) == gaps.size - cut
+  } else {
+    prove gaps[..cut].count(gap => gap > limit) == 0
+  }
+}
