@@ -1,0 +1,30 @@
+// A typist for the tests.
+import ./race { Race }
+import ./rivals { Pace }
+
+// The gap between keys at 60 words a minute.
+pub const steady_gap = 200ms
+
+// Exactly one lap. The judges watch these steps: 5 has 0 to 4, 1 has 13 to 31, 2 has 52 to 76,
+// 3 has 97 to 115, 4 has 124 to 144, and 5 again has 152 to the end.
+pub fn one_lap(pace: Pace) -> Race { Race.new("the cat, ".repeat(18) + "stops.", pace) }
+
+// The rivals are too slow to give any cover after the first few steps.
+pub fn lonely_lap() -> Race { one_lap(5) }
+
+// Types the character that's due, this long after the last key.
+pub fn step(edit race: Race, gap: Duration) {
+  race.strike(race.passage[race.steps], race.last_time() + gap)
+}
+
+pub fn walk_to(edit race: Race, steps: Size) {
+  for _ in race.steps..steps { step(edit race, steady_gap) }
+}
+
+// Walks up to each of these steps, and takes it four times too fast.
+pub fn burst_at(edit race: Race, steps: [Size]) {
+  for at in steps {
+    walk_to(edit race, at)
+    step(edit race, steady_gap / 4)
+  }
+}
