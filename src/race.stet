@@ -1,7 +1,7 @@
 // One race and its rules. There's no clock here: the caller gives each time, counted from the gun.
 import ./rhythm { Stride }
 import ./rivals { Field, Pace }
-import ./track { Judge, Scene }
+import ./track { Judge }
 
 // One keystroke. `at` is how many steps the walker had taken, and so which character was due.
 pub data Footfall { key: Char, time: Duration, at: Size, stride: Stride }
@@ -52,15 +52,10 @@ pub fn Race.is_warned_by(self, judge: Judge) -> Bool {
 // The time of the latest footfall, or of the gun if there's been none.
 pub fn Race.last_time(self) -> Duration { @footfalls.last()?.time else 0s }
 
-// Where everyone is at this time, if the walker has taken this many steps.
-pub fn scene(field: Field, steps: Size, time: Duration) -> Scene {
-  Scene { walker: track.spot(:outer, field.distance - steps), rivals: field.positions(time) }
-}
-
 // A footfall is judged where the walker stood as the key was struck, which is what the screen
 // showed.
 pub fn is_seen_running(field: Field, footfall: Footfall, judge: Judge) -> Bool {
-  footfall.stride.is_burst() and judge.sight_of(scene(field, footfall.at, footfall.time)) == :clear
+  footfall.stride.is_burst() and judge.sight_of(field.scene(footfall.at, footfall.time)) == :clear
 }
 
 fn Race.recent_gaps(self) -> List<Duration> {

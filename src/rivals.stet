@@ -1,6 +1,6 @@
 // The other walkers. Where they are depends only on the time, so a race needs no ticks to run.
 import ./sight { Point }
-import ./track { Lane }
+import ./track { Lane, Scene }
 
 pub const slowest_pace = 5
 pub const fastest_pace = 300
@@ -47,4 +47,9 @@ pub fn Field.position(self, rival: Rival, time: Duration) -> Point? {
 
 pub fn Field.positions(self, time: Duration) -> List<Point> {
   Rival.all.filter_map(rival => @position(rival, time))
+}
+
+// Where everyone is at this time, if the player has taken this many steps.
+pub fn Field.scene(self, steps: Size, time: Duration) -> Scene {
+  Scene { walker: track.spot(:outer, @distance - steps), rivals: @positions(time) }
 }

@@ -1,0 +1,123 @@
+// What there is to say about a race: who's ahead, who could see what, and which words broke stride.
+import ./race { Footfall, Race }
+import ./rivals { Field, Rival }
+import ./sight
+import ./track { Judge }
+
+pub type Exposure = blind_spot | screened(Judge, Rival) | in_sight(Judge)
+
+// Who could see a walker who has taken this many steps at this time.
+pub fn exposure(field: Field, steps: Size, time: Duration) -> Exposure {
+  walker = field.scene(steps, time).walker
+  judge = track.judge_facing(walker) else return :blind_spot
+  cover = Rival.all.first_where(rival => {
+    field.position(rival, time) is some(body) and sight.blocks(body, judge.viewpoint().eye, walker)
+  })
+
+  if cover is some(rival) { :screened(judge, rival) } else { :in_sight(judge) }
+}
+
+// A burst that was in sight but isn't warned was seen by a judge who had already given a warning.
+pub data Burst { footfall: Footfall, exposure: Exposure, is_warned: Bool }
+
+// The footfall at this position in the record, if it was a burst.
+pub fn burst(race: Race, index: Size) -> Burst? {
+  footfall = race.footfalls[index]
+  if not footfall.stride.is_burst() { return none }
+  Burst {
+    footfall,
+    exposure: exposure(race.field, footfall.at, footfall.time),
+    is_warned: race.warnings.any(warning => warning.footfall == index),
+  }
+}
+
+fn Burst.gravity(self) -> Int {
+  match @exposure {
+    :blind_spot => 0
+    :screened(_, _) => 1
+    :in_sight(_) => if @is_warned { 3 } else { 2 }
+  }
+}
+
+// The characters from `start` up to `end`, with their punctuation and the space after them. That
+// space is struck in the same rush as the word.
+pub data Word { start: Int, end: Int }
+
+pub fn Word.has(self, at: Int) -> Bool { @start <= at < @end }
+
+pub fn word_at(passage: [Char], at: Size) -> Word {
+  require at < passage.size
+  claim 0 <= result.start <= at < result.end <= passage.size
+
+  start = if passage[..at].find_last_where(c => c == ' ') is some(space) { space + 1 } else { 0 }
+  end = if passage[at..].find(' ') is some(space) { at + space + 1 } else { passage.size }
+  Word { start, end }
+}
+
+pub fn Word.spelling(self, passage: [Char]) -> Text {
+  var text = ""
+  for character in passage[@start..@end] { text.push_char(character) }
+  text.trim_chars(word_edges)
+}
+
+const word_edges = ascii_set(" ,.;:!?")
+
+// A word in which the walker broke stride, with how many keys they rushed and the gravest of those.
+pub data Temptation { word: Word, keys: Int, worst: Burst }
+
+// In the order typed. A long word that's warned by two judges is listed once for each warning.
+pub fn temptations(race: Race) -> List<Temptation> {
+  var found = List<Temptation>()
+  for index in 0..race.footfalls.size {
+    next = burst(race, index) else continue
+    word = word_at(race.passage, next.footfall.at)
+    if edit found.last() is some(last)
+        and last.word == word
+        and not (last.worst.is_warned and next.is_warned) {
+      last.keys += 1
+      if next.gravity() > last.worst.gravity() { last.worst = next }
+    } else {
+      found.push(Temptation { word, keys: 1, worst: next })
+    }
+  }
+
+  found
+}
+
+// A line of the results. The player has no `rival`, and has no `time` unless they finished.
+pub data Standing { rival: Rival?, time: Duration? }
+
+// The player's place, if they finished. A dead heat goes to the player.
+pub fn final_place(race: Race) -> Int? {
+  claim (result is none) == (race.status() != :finished)
+  claim if result is some(place) {
+    (place == 1) == every rival in Rival.all { race.last_time() <= race.field.finish_time(rival) }
+  }
+
+  if race.status() != :finished { return none }
+  1 + Rival.all.count(rival => race.field.finish_time(rival) < race.last_time())
+}
+
+pub fn standings(race: Race) -> List<Standing> {
+  var lines = Rival.all
+    .sorted_by(rival => race.field.finish_time(rival))
+    .map(rival => Standing { rival, time: race.field.finish_time(rival) })
+
+  if final_place(race) is some(place) {
+    lines.insert(place - 1, Standing { rival: none, time: race.last_time() })
+  } else {
+    lines.push(Standing { rival: none, time: none })
+  }
+
+  lines
+}
+
+// The player's place during the race.
+pub fn place_at(race: Race, time: Duration) -> Int {
+  1 + Rival.all.count(rival => race.field.steps(rival, time) > race.steps)
+}
+
+// To the nearest whole word. It's none until some time has passed.
+pub fn words_per_minute(steps: Size, time: Duration) -> Int? {
+  if time <= 0s { none } else { (1m * steps / rivals.word_length + time / 2) / time }
+}

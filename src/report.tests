@@ -1,0 +1,98 @@
+import ./rivals { Pace }
+import ./typist { burst_at, lonely_lap, one_lap, step, walk_to }
+
+fn tempting_words(race: Race) -> List<(Text, Int, Bool)> {
+  temptations(race)
+    .map(found => (found.word.spelling(race.passage), found.keys, found.worst.is_warned))
+}
+
+test "a clean race has no tempting words" {
+  var race = lonely_lap()
+  walk_to(edit race, 168)
+  expect temptations(race).is_empty()
+}
+
+test "each rushed word is named, whether or not it was seen" {
+  var race = lonely_lap()
+  burst_at(edit race, [19, 20, 41, 167])
+  expect tempting_words(race) == [("the", 2, true), ("cat", 1, false), ("stops", 1, true)]
+}
+
+test "a rushed space belongs to the word before it" {
+  var race = lonely_lap()
+  burst_at(edit race, [39])
+  expect race.passage[39] == ' ' and tempting_words(race) == [("the", 1, false)]
+}
+
+test "a word that runs into a judge's view is reported by its warning" {
+  var race = lonely_lap()
+  burst_at(edit race, [51, 52, 53])
+  expect tempting_words(race) == [("cat", 3, true)]
+  expect temptations(race)[0].worst.footfall.at == 52
+}
+
+test "a word that two judges warn shows both warnings" {
+  var race = Race.new("a".repeat(168), 5)
+  burst_at(edit race, [144, 152])
+  expect temptations(race).map(found => found.worst.exposure)
+    == [:in_sight(:home_straight), :in_sight(:finish_line)]
+}
+
+test "the report says who gave cover" {
+  var race = one_lap(60)
+  burst_at(edit race, [22])
+  expect temptations(race)[0].worst.exposure == :screened(:east_bend, :amara)
+}
+
+test "the report has every burst and warning, and nothing else" (rushed: List<u8>, pace: Pace) {
+  var race = one_lap(pace)
+  while race.status() == :walking {
+    step(edit race, if rushed.has(u8(race.steps)) { 50ms } else { 200ms })
+  }
+
+  bursts = race.footfalls.filter(footfall => footfall.stride.is_burst())
+  found = temptations(race)
+  expect found.sum(line => line.keys) == bursts.size
+  expect found.all(line => line.keys == bursts.count(footfall => line.word.has(footfall.at)))
+  expect found.all(line => line.keys > 0)
+  expect found.count(line => line.worst.is_warned) == race.warnings.size
+}
+
+test "the walker is told that they're in sight exactly when they are" (pace: Pace, lead: i8) {
+  field = Field { pace, distance: 168 }
+  for steps in 0..168 {
+    time = 12s * (steps + lead / 8) / pace
+    for judge in Judge.all {
+      expect (exposure(field, steps, time) == :in_sight(judge))
+        == (judge.sight_of(field.scene(steps, time)) == :clear)
+    }
+  }
+}
+
+test "a walker at the field's pace finishes in the middle of it" {
+  var race = one_lap(60)
+  walk_to(edit race, 168)
+  expect final_place(race) == 4
+  expect standings(race).map(line => line.rival?.title else "You")
+    == ["Amara", "Bruno", "Chen", "You", "Dasha", "Emil", "Farid"]
+}
+
+test "a dead heat goes to the player" {
+  var race = Race.new("a", 60)
+  (behind, place) = each((0us, 1), (1us, 2))
+  race.strike('a', race.field.finish_time(:amara) + behind)
+  expect final_place(race) == place
+}
+
+test "a disqualified leader comes last, with no time" {
+  var race = lonely_lap()
+  burst_at(edit race, [20, 60, 167])
+  expect place_at(race, race.last_time()) == 1
+  expect standings(race).last() == Standing { rival: none, time: none }
+}
+
+test "five characters make a word" {
+  expect words_per_minute(300, 1m) == 60
+  expect words_per_minute(298, 1m) == 60
+  expect words_per_minute(1, 0s) is none
+}
