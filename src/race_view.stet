@@ -1,0 +1,54 @@
+// The screen during a race.
+import extra/term_ui as ui
+import ./app { Heat }
+import ./passage_view
+import ./race { Race }
+import ./report
+import ./styles
+
+// How often the rivals and the clock are redrawn.
+const frame_time = 50ms
+
+pub fn show(edit heat: Heat, now: Duration) {
+  _ = ui.every("frame", frame_time)
+
+  // A paste isn't a key, so it takes no steps.
+  ui.intercept_keys(event => {
+    :key(:char(key), :plain) = event else return false
+    heat.strike(key, now)
+    true
+  })
+
+  race = heat.race
+  time = heat.time(now)
+  ui.column(padding: (1, 0), () => {
+    scoreboard(race, max(time, 0s))
+    ui.spacer()
+    announcement(race, time)
+    passage_view.prompt(race)
+  })
+}
+
+fn scoreboard(race: Race, time: Duration) {
+  ui.row(gap: 3, padding: (1, 0), () => {
+    ui.label(styles.stopwatch(time), style: styles.strong)
+    place = report.final_place(race) else report.place_at(race, time)
+    ui.label(styles.ordinal(place), style: styles.strong)
+    ui.label("{race.passage.size - race.steps} to go", align: :right, width: :fixed(9))
+    if report.words_per_minute(race.steps, time) is some(speed) { ui.label("{speed} wpm") }
+    ui.spacer()
+    ui.label("Esc give up", style: styles.muted)
+  })
+}
+
+fn announcement(race: Race, time: Duration) {
+  (text, style) = match race.status() {
+    :finished => ("FINISHED", styles.safe)
+    :disqualified => ("DISQUALIFIED", styles.alarm)
+    :walking if time < 0s =>
+      ("On your marks... {(-time).micros().ceil_div(1_000_000)}", styles.caution)
+    :walking => ("WALK!", styles.safe)
+  }
+
+  ui.label(text, style: style, align: :center)
+}

@@ -1,0 +1,30 @@
+// The styles and formats that the screens share.
+import extra/tui { Style }
+
+pub const plain = Style {}
+pub const strong = Style { bold: true }
+pub const muted = Style { dim: true }
+pub const safe = Style { color: :green, bold: true }
+pub const caution = Style { color: :yellow, bold: true }
+pub const alarm = Style { color: :red, bold: true }
+
+pub fn stopwatch(time: Duration) -> Text {
+  require time >= 0s
+
+  tenths = time.ms() / 100
+  "{tenths / 600}:{(tenths / 10 % 60).zero_pad(2)}.{tenths % 10}"
+}
+
+expect stopwatch(61250ms) == "1:01.2"
+
+// There are only seven walkers, so this needn't know about 21st.
+pub fn ordinal(place: Int) -> Text {
+  match place {
+    1 => "1st"
+    2 => "2nd"
+    3 => "3rd"
+    else => "{place}th"
+  }
+}
+
+expect [1, 2, 3, 7].map(ordinal) == ["1st", "2nd", "3rd", "7th"]
