@@ -5,6 +5,7 @@ import ./passage_view
 import ./race { Race }
 import ./report
 import ./styles
+import ./track_view
 
 // How often the rivals and the clock are redrawn.
 const frame_time = 50ms
@@ -23,7 +24,7 @@ pub fn show(edit heat: Heat, now: Duration) {
   time = heat.time(now)
   ui.column(padding: (1, 0), () => {
     scoreboard(race, max(time, 0s))
-    ui.spacer()
+    track_view.show(race, race.steps, time)
     announcement(race, time)
     passage_view.prompt(race)
   })

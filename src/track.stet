@@ -70,4 +70,4 @@ fn spot_on_first_half(lane: Lane, step: Int) -> Point {
   Point { x: bend_center + nearest(radius * angle.sin()), y: nearest(radius * angle.cos()) }
 }
 
-fn nearest(distance: F64) -> Int { distance.round().to_int() else panic("the track is finite") }
+pub fn nearest(distance: F64) -> Int { distance.round().to_int() else panic("the track is finite") }

@@ -2,8 +2,10 @@
 import extra/term_ui as ui
 import ./app { App }
 import ./passages
+import ./race { Race }
 import ./race_view
 import ./styles
+import ./track_view
 
 const pace_step = 5
 
@@ -20,7 +22,7 @@ pub fn show(edit app: App) {
 
 fn lobby(edit app: App, now: Duration) {
   ui.label("T Y P E   W I T H O U T   R U N N I N G", style: styles.strong, align: :center)
-  ui.spacer()
+  ui.column(padding: (1, 0), () => exhibition(now))
   ui.column(padding: (2, 0), () => {
     ui.text(
       "Each right key is a step for you, the @. A key more than twice as fast as your rhythm is "
@@ -41,4 +43,13 @@ fn lobby(edit app: App, now: Duration) {
   if ui.is_pressed(:right) { app.change_pace(pace_step) }
   if ui.is_pressed(:enter, help: "start") { app.start(now) }
   if ui.is_pressed(:char('q'), help: "quit") { ui.quit() }
+}
+
+// A race that walks itself, over and over, to show how the light and the shadows move.
+fn exhibition(now: Duration) {
+  beat = 200ms
+  _ = ui.every("exhibition", beat)
+  race = Race.new(passages.all[0].text, 60)
+  steps = (now / beat).floor_mod(race.passage.size)
+  track_view.show(race, steps, beat * steps)
 }
