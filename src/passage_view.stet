@@ -3,6 +3,7 @@ import extra/term_ui as ui
 import extra/tui { Frame, Style }
 import ./race { Race }
 import ./styles
+import ./track { Judge }
 
 // The characters from `start` up to `end`.
 data Line { start: Int, end: Int }
@@ -25,7 +26,8 @@ fn wrap(passage: [Char], width: Int) -> List<Line> {
   lines
 }
 
-// The line that's being typed, and the next.
+// The line that's being typed, and the next. A typist can't spare a glance for the track, so each
+// judge's stretch of it is marked under the letters that will be typed there.
 pub fn prompt(race: Race) {
   ui.canvas(height: :fixed(4), (edit frame) => {
     if frame.columns < 3 { return }
@@ -38,15 +40,20 @@ fn draw_line(edit frame: Frame, row: Int, race: Race, line: Line) {
   for at in line.start..line.end {
     column = 1 + at - line.start
     frame.put(column, row, "{race.passage[at]}", letter_style(race, at))
+
+    judge = watcher(race, at) else continue
+    is_first = at == line.start or watcher(race, at - 1) != judge
+    style = if at < race.steps or race.is_warned_by(judge) { styles.muted } else { styles.caution }
+    frame.put(column, row + 1, if is_first { "{judge.number}" } else { "─" }, style)
   }
 }
+
+fn watcher(race: Race, at: Size) -> Judge? { track.judge_facing(race.field.walker_spot(at)) }
 
 fn letter_style(race: Race, at: Int) -> Style {
   if at < race.steps { return styles.muted }
   if at > race.steps { return styles.plain }
-
-  has_stumbled = race.footfalls.last()?.at == some(race.steps)
-  Style { reverse: true, bold: true, color: if has_stumbled { :red } else { :usual } }
+  Style { reverse: true, bold: true, color: if race.has_stumbled() { :red } else { :usual } }
 }
 
 test "lines break after a space" {

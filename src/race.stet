@@ -49,6 +49,9 @@ pub fn Race.is_warned_by(self, judge: Judge) -> Bool {
   @warnings.any(warning => warning.judge == judge)
 }
 
+// Whether the latest key was a wrong one.
+pub fn Race.has_stumbled(self) -> Bool { @footfalls.last()?.at == some(@steps) }
+
 // The time of the latest footfall, or of the gun if there's been none.
 pub fn Race.last_time(self) -> Duration { @footfalls.last()?.time else 0s }
 

@@ -4,6 +4,7 @@ import ./app { Heat }
 import ./passage_view
 import ./race { Race }
 import ./report
+import ./stride_view
 import ./styles
 import ./track_view
 
@@ -25,7 +26,7 @@ pub fn show(edit heat: Heat, now: Duration) {
   ui.column(padding: (1, 0), () => {
     scoreboard(race, max(time, 0s))
     track_view.show(race, race.steps, time)
-    announcement(race, time)
+    stride_view.show(race, time)
     passage_view.prompt(race)
   })
 }
@@ -40,16 +41,4 @@ fn scoreboard(race: Race, time: Duration) {
     ui.spacer()
     ui.label("Esc give up", style: styles.muted)
   })
-}
-
-fn announcement(race: Race, time: Duration) {
-  (text, style) = match race.status() {
-    :finished => ("FINISHED", styles.safe)
-    :disqualified => ("DISQUALIFIED", styles.alarm)
-    :walking if time < 0s =>
-      ("On your marks... {(-time).micros().ceil_div(1_000_000)}", styles.caution)
-    :walking => ("WALK!", styles.safe)
-  }
-
-  ui.label(text, style: style, align: :center)
 }

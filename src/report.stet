@@ -8,7 +8,7 @@ pub type Exposure = blind_spot | screened(Judge, Rival) | in_sight(Judge)
 
 // Who could see a walker who has taken this many steps at this time.
 pub fn exposure(field: Field, steps: Size, time: Duration) -> Exposure {
-  walker = field.scene(steps, time).walker
+  walker = field.walker_spot(steps)
   judge = track.judge_facing(walker) else return :blind_spot
   cover = Rival.all.first_where(rival => {
     field.position(rival, time) is some(body) and sight.blocks(body, judge.viewpoint().eye, walker)
@@ -28,6 +28,15 @@ pub fn burst(race: Race, index: Size) -> Burst? {
     footfall,
     exposure: exposure(race.field, footfall.at, footfall.time),
     is_warned: race.warnings.any(warning => warning.footfall == index),
+  }
+}
+
+pub fn Burst.verdict(self) -> Text {
+  match @exposure {
+    :blind_spot => "nobody was looking"
+    :screened(_, rival) => "hidden by {rival.title}"
+    :in_sight(judge) if @is_warned => "WARNED by judge {judge.number}"
+    :in_sight(judge) => "seen again by judge {judge.number}"
   }
 }
 

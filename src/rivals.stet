@@ -49,7 +49,9 @@ pub fn Field.positions(self, time: Duration) -> List<Point> {
   Rival.all.filter_map(rival => @position(rival, time))
 }
 
+pub fn Field.walker_spot(self, steps: Size) -> Point { track.spot(:outer, @distance - steps) }
+
 // Where everyone is at this time, if the player has taken this many steps.
 pub fn Field.scene(self, steps: Size, time: Duration) -> Scene {
-  Scene { walker: track.spot(:outer, @distance - steps), rivals: @positions(time) }
+  Scene { walker: @walker_spot(steps), rivals: @positions(time) }
 }

@@ -40,6 +40,14 @@ fn Player.walk_to(edit self, steps: Size) {
   for _ in @typed..steps { @step(200ms) }
 }
 
+// Walks up to each of these steps, and takes it four times too fast.
+fn Player.burst_at(edit self, steps: [Size]) {
+  for at in steps {
+    @walk_to(at)
+    @step(50ms)
+  }
+}
+
 test "the arrows choose the passage and the rivals" {
   var player = in_lobby(40)
   player.press("\x1b[B\x1b[C")
@@ -82,4 +90,31 @@ test "Esc gives up" {
   var player = at_the_gun(40)
   player.press("Ke\x1b")
   expect player.app == App { pace: 40 }
+}
+
+test "the marks under the passage start where the judge starts watching" {
+  var player = at_the_gun(5)
+  player.walk_to(47)
+  expect player.screen().contains("No judge is looking")
+  player.walk_to(48)
+  expect player.screen().contains("Judge 2 is watching you")
+  expect player.screen().lines()[21].char_list().find('2') == 2 + 48
+}
+
+test "a warning is announced for a moment, and its card stays" {
+  var player = at_the_gun(5)
+  player.burst_at([18])
+  expect player.screen().contains(`Ran "the": WARNED by judge 1`)
+  player.wait(2s)
+  screen = player.screen()
+  expect not screen.contains("WARNED")
+  expect screen.contains("Warnings [1] [ ] [ ]") and screen.contains("can't warn you twice")
+}
+
+test "the screen says who is giving cover" {
+  var player = at_the_gun(60)
+  player.burst_at([18])
+  screen = player.screen()
+  expect screen.contains(`Ran "the": hidden by`) and screen.contains("hides you from judge 1")
+  expect screen.contains("Warnings [ ] [ ] [ ]")
 }

@@ -1,0 +1,121 @@
+// The strip under the track: the walker up close, their latest footfalls, and what the judges make
+// of them.
+import extra/term_ui as ui
+import extra/tui { Frame, Style }
+import ./race { Race, warnings_to_disqualify }
+import ./report
+import ./rhythm { Stride }
+import ./styles
+
+const height = 3
+const chart_width = 24
+
+// How long a burst stays in the news.
+const news_time = 2s
+
+pub fn show(race: Race, time: Duration) {
+  ui.row(height: :fixed(height), gap: 2, padding: (1, 0), () => {
+    ui.canvas(width: :fixed(5), (edit frame) => draw_figure(edit frame, race))
+    ui.canvas(width: :fixed(chart_width), (edit frame) => draw_chart(edit frame, race))
+    ui.column(width: :fixed(5), () => {
+      ui.label("run", style: styles.muted)
+      ui.label("walk", style: styles.muted)
+    })
+
+    ui.column(width: :fill, () => {
+      warning_cards(race)
+      exposure_label(race, time)
+      news(race, time)
+    })
+  })
+}
+
+table Pose | lines: [Str; 3]               | style: Style {
+  striding | ["  O  ", " <|\\_", " / \\ "] | styles.walker
+  passing  | ["  O  ", " /(> ", "  |\\ "]  | styles.walker
+  tripping | ["  _O!", " /|\\ ", "_/ > "]  | styles.caution
+  flying   | ["= \\O/", "=_/\\_", "     "] | styles.alarm
+}
+
+fn pose(race: Race) -> Pose {
+  if race.footfalls.last() is some(last) and last.stride.is_burst() { return :flying }
+  if race.has_stumbled() { return :tripping }
+  if race.steps % 2 == 0 { :striding } else { :passing }
+}
+
+fn draw_figure(edit frame: Frame, race: Race) {
+  figure = pose(race)
+  for row, line in figure.lines { frame.put(0, row, line, figure.style) }
+}
+
+// A bar for each of the latest footfalls.
+fn draw_chart(edit frame: Frame, race: Race) {
+  frame.put(0, 0, "_".repeat(frame.columns), styles.muted)
+  for column, footfall in race.footfalls.last_items(frame.columns) {
+    style = if footfall.stride.is_burst() { styles.alarm } else { styles.safe }
+    for level in 0..height {
+      eighths = min(bar_eighths(footfall.stride) - 8 * level, 8)
+      if eighths > 0 {
+        frame.put(column, height - 1 - level, bar_glyphs[eighths - 1], style)
+      }
+    }
+  }
+}
+
+const bar_glyphs = ["▁", "▂", "▃", "▄", "▅", "▆", "▇", "█"]
+
+// A footfall on the beat fills one row, and the fastest legal one fills two. Only a burst reaches
+// the third.
+fn bar_eighths(stride: Stride) -> Int {
+  if stride.is_burst() { return 8 * height }
+  if stride.beat is some(beat) and stride.gap > 0s { max(beat * 8 / stride.gap, 1) } else { 8 }
+}
+
+expect [1h, 200ms, 100ms, 99ms, 0s].map(gap => bar_eighths(Stride { gap, beat: 200ms }))
+  == [1, 8, 16, 24, 24]
+
+fn warning_cards(race: Race) {
+  ui.row(gap: 1, () => {
+    ui.label("Warnings")
+    for slot in 0..warnings_to_disqualify {
+      if race.warnings.get(slot) is some(warning) {
+        ui.label("[{warning.judge.number}]", style: styles.red_card)
+      } else {
+        ui.label("[ ]", style: styles.muted)
+      }
+    }
+  })
+}
+
+fn exposure_label(race: Race, time: Duration) {
+  match report.exposure(race.field, race.steps, time) {
+    :blind_spot => ui.label("No judge is looking", style: styles.safe)
+    :screened(judge, rival) =>
+      ui.label("{rival.title} hides you from judge {judge.number}", style: styles.safe)
+    :in_sight(judge) if race.is_warned_by(judge) =>
+      ui.label("Judge {judge.number} can't warn you twice")
+    :in_sight(judge) => ui.label("Judge {judge.number} is watching you", style: styles.caution)
+  }
+}
+
+fn news(race: Race, time: Duration) {
+  match race.status() {
+    :finished => ui.label("FINISHED", style: styles.safe)
+    :disqualified => ui.label("DISQUALIFIED", style: styles.alarm)
+    :walking if time < 0s => {
+      seconds = (-time).micros().ceil_div(1s.micros())
+      ui.label("On your marks... {seconds}", style: styles.caution)
+    }
+    :walking if race.steps == 0 => ui.label("WALK!", style: styles.safe)
+    :walking => burst_news(race, time)
+  }
+}
+
+fn burst_news(race: Race, time: Duration) {
+  latest = report.temptations(race).last() else return
+  if time - latest.worst.footfall.time >= news_time { return }
+  ui.label(
+    "Ran \"{latest.word.spelling(race.passage)}\": {latest.worst.verdict()}",
+    style: styles.of_burst(latest.worst),
+  )
+}
