@@ -7,8 +7,15 @@ import ./rivals { Pace, fastest_pace, slowest_pace }
 
 pub const countdown = 3s
 
-// `gun` is when the race starts, by the program's clock.
-pub data Heat { race: Race, gun: Duration }
+// How long the end of a race stays on the screen, before the report.
+pub const final_pause = 1500ms
+
+pub data Heat {
+  race: Race,
+  gun: Duration,            // when the race starts, by the program's clock
+  selected_word: Size = 0,  // a row of the report
+  shows_photo: Bool = false,
+}
 
 pub data App {
   pace: Pace,
@@ -47,4 +54,8 @@ pub fn Heat.strike(edit self, key: Char, now: Duration) { @race.strike(key, now 
 // The race clock. It's negative during the countdown, and stops at the end.
 pub fn Heat.time(self, now: Duration) -> Duration {
   if @race.status() == :walking { now - @gun } else { @race.last_time() }
+}
+
+pub fn Heat.is_report_due(self, now: Duration) -> Bool {
+  @race.status() != :walking and now >= @gun + @race.last_time() + final_pause
 }

@@ -1,7 +1,8 @@
 // Draws the passage.
 import extra/term_ui as ui
-import extra/tui { Frame, Style }
+import extra/tui { Frame, Run, Style }
 import ./race { Race }
+import ./report { Temptation, Word }
 import ./styles
 import ./track { Judge }
 
@@ -54,6 +55,28 @@ fn letter_style(race: Race, at: Int) -> Style {
   if at < race.steps { return styles.muted }
   if at > race.steps { return styles.plain }
   Style { reverse: true, bold: true, color: if race.has_stumbled() { :red } else { :usual } }
+}
+
+// The whole passage after the race, with the tempting words in color and the rushed keys
+// underlined.
+pub fn marked(race: Race, found: [Temptation], selected: Word?) {
+  var runs = race.passage.map(letter => Run { text: "{letter}" })
+  for at in race.steps..runs.size { runs[at].style = styles.muted }
+  for temptation in found {
+    style = Style {
+      ..styles.of_burst(temptation.worst),
+      reverse: selected == some(temptation.word),
+    }
+
+    for at in temptation.word.start..temptation.word.end { runs[at].style = style }
+  }
+
+  for footfall in race.footfalls {
+    if footfall.stride.is_burst() { runs[footfall.at].style.underline = true }
+  }
+
+  ui.column(padding: (1, 0), () => ui.styled_text(runs))
+  ui.label("")
 }
 
 test "lines break after a space" {

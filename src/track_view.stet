@@ -67,11 +67,15 @@ pub fn show(race: Race, steps: Size, time: Duration) {
 fn draw(edit frame: Frame, race: Race, steps: Size, time: Duration) {
   camera = Camera(frame.columns, frame.rows)
   scene = race.field.scene(steps, time)
-  draw_ground(edit frame, camera, race, scene.rivals)
+
+  // A photo of an earlier moment leaves out the warnings that were still to come.
+  given = race.warnings.filter(warning => race.footfalls[warning.footfall].time <= time)
+  spent = given.map(warning => warning.judge)
+  draw_ground(edit frame, camera, spent, scene.rivals)
 
   for judge in Judge.all {
     (column, row) = camera.cell(judge.viewpoint().eye)
-    style = if race.is_warned_by(judge) { red_card_style } else { judge_style }
+    style = if spent.has(judge) { red_card_style } else { judge_style }
     frame.put(column - 1, row, " {judge.number} ", style)
   }
 
@@ -86,11 +90,11 @@ fn draw(edit frame: Frame, race: Race, steps: Size, time: Duration) {
 }
 
 // Each cell is two square pixels, one above the other.
-fn draw_ground(edit frame: Frame, camera: Camera, race: Race, rivals: [Point]) {
+fn draw_ground(edit frame: Frame, camera: Camera, spent: [Judge], rivals: [Point]) {
   for row in 0..frame.rows {
     for column in 0..frame.columns {
-      upper = pixel(camera.ground(column, F64(row) - 0.25) else continue, race, rivals)
-      lower = pixel(camera.ground(column, F64(row) + 0.25) else continue, race, rivals)
+      upper = pixel(camera.ground(column, F64(row) - 0.25) else continue, spent, rivals)
+      lower = pixel(camera.ground(column, F64(row) + 0.25) else continue, spent, rivals)
       glyph = if upper.color == lower.color { upper.glyph } else { Char('▀') }
       frame.put(column, row, "{glyph}", Style { color: upper.color, background: lower.color })
     }
@@ -100,12 +104,12 @@ fn draw_ground(edit frame: Frame, camera: Camera, race: Race, rivals: [Point]) {
 // The glyph is drawn in the color of its background, so it shows only on a screen without color.
 data Pixel { color: Color, glyph: Char }
 
-fn pixel(point: Point, race: Race, rivals: [Point]) -> Pixel {
+fn pixel(point: Point, spent: [Judge], rivals: [Point]) -> Pixel {
   surface = surface_at(point)
   if is_within(point, outer_edge)
       and track.judge_facing(point) is some(judge)
       and judge.viewpoint().look_at(point, rivals) == :clear {
-    shade = if race.is_warned_by(judge) { surface.spent } else { surface.lit }
+    shade = if spent.has(judge) { surface.spent } else { surface.lit }
     return Pixel { color: :numbered(shade), glyph: '░' }
   }
 

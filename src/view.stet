@@ -6,6 +6,7 @@ import ./race { Race }
 import ./race_view
 import ./styles
 import ./track_view
+import ./report_view
 
 const pace_step = 5
 
@@ -13,7 +14,13 @@ const pace_step = 5
 pub fn show(edit app: App) {
   now = ui.elapsed()
   if edit app.heat is some(heat) {
-    race_view.show(edit heat, now)
+    if heat.is_report_due(now) {
+      report_view.show(edit heat)
+      if ui.is_pressed(:enter, help: "next race") { app.leave_heat() }
+    } else {
+      race_view.show(edit heat, now)
+    }
+
     if ui.is_pressed(:escape) { app.leave_heat() }
   } else {
     lobby(edit app, now)

@@ -1,6 +1,7 @@
 // These play the game through a Session, which runs the view with no terminal.
 import extra/tui { Frame }
-import ./app { countdown }
+import ./app { Heat, countdown, final_pause }
+import ./typist
 
 // `typed` is how much of the first passage has been typed.
 type Player { app: App, session: ui.Session, typed: Size = 0 }
@@ -117,4 +118,55 @@ test "the screen says who is giving cover" {
   screen = player.screen()
   expect screen.contains(`Ran "the": hidden by`) and screen.contains("hides you from judge 1")
   expect screen.contains("Warnings [ ] [ ] [ ]")
+}
+
+fn after_race(pace: Int, bursts: [Size]) -> Player {
+  var player = at_the_gun(pace)
+  player.burst_at(bursts)
+  player.walk_to(164)
+  player.wait(final_pause)
+  player
+}
+
+test "the fastest steady rhythm wins" {
+  var player = after_race(55, [])
+  screen = player.screen()
+  expect screen.contains("YOU WON in 0:32.8") and screen.contains("2nd  Amara  0:33.1")
+  expect screen.contains("You never broke stride")
+  player.press("\r")
+  expect player.app == App { pace: 60, passage: 1 }
+}
+
+test "the report names the words, even if the typist carries on after being disqualified" {
+  var player = after_race(5, [18, 19, 29, 64, 95])
+  screen = player.screen().words().list().join(" ")
+  expect screen.contains("DISQUALIFIED by judges 1, 2, 3") and screen.contains("DQ You")
+  expect screen.contains("0 wrong keys 5 rushed keys 3 warnings")
+  expect screen.contains("the 2 WARNED by judge 1")
+  expect screen.contains("and 1 nobody was looking")
+  expect screen.contains("The 1 WARNED by judge 2")
+  expect screen.contains("zigzag 1 WARNED by judge 3")
+}
+
+test "Tab shows a photo of the selected word" {
+  var player = after_race(5, [18, 29])
+  player.press("\x1b[B\t")
+  expect player.screen().contains(`"and" at 0:05.7: a step of 50 ms, against your rhythm of 200 ms`)
+  expect player.screen().has('@')
+  player.press("\t")
+  expect player.screen().contains("Results")
+}
+
+test "every screen can be drawn at any size" (columns: u8, rows: u8) {
+  var race = typist.lonely_lap()
+  typist.burst_at(edit race, [20, 60])
+  racing = Heat { race, gun: -race.last_time() }
+  typist.burst_at(edit race, [100])
+  ended = Heat { race, gun: -1m }
+  heats: List<Heat?> = [none, racing, ended, Heat { ..ended, shows_photo: true }]
+  for heat in heats {
+    session = ui.Session.new((Int(columns), Int(rows)))
+    var player = Player { app: App { pace: 5, heat }, session }
+    _ = player.frame()
+  }
 }

@@ -1,0 +1,119 @@
+// The finish report.
+import extra/term_ui as ui
+import ./app { Heat }
+import ./passage_view
+import ./race { Race }
+import ./report { Standing, Temptation }
+import ./rhythm { Stride }
+import ./styles
+import ./track_view
+
+const word_columns = [
+  ui.TableColumn { title: "Word", width: :fixed(16) },
+  ui.TableColumn { title: "Keys", width: :fixed(4), align: :right },
+  ui.TableColumn { title: "Verdict", width: :fill },
+]
+
+// No letter does anything here, since a disqualified typist may not have looked up yet.
+pub fn show(edit heat: Heat) {
+  race = heat.race
+  found = report.temptations(race)
+  selected = found.get(heat.selected_word)
+  ui.column(height: :fill, padding: (1, 0), () => {
+    if heat.shows_photo and selected is some(temptation) {
+      photo(race, temptation)
+      heat.selected_word = word_list(race, found, heat.selected_word, :fixed(7))
+    } else {
+      headline(race)
+      passage_view.marked(race, found, selected?.word)
+      ui.row(height: :fill, () => {
+        results(race)
+        heat.selected_word = word_list(race, found, heat.selected_word, :fill)
+      })
+    }
+
+    ui.key_help()
+  })
+
+  if not found.is_empty()
+      and ui.is_pressed(:tab, help: if heat.shows_photo { "results" } else { "photo" }) {
+    heat.shows_photo = not heat.shows_photo
+  }
+}
+
+fn headline(race: Race) {
+  time = race.last_time()
+  ui.column(padding: (1, 1), () => {
+    if report.final_place(race) is some(place) {
+      outcome = if place == 1 { "YOU WON" } else { "You finished {styles.ordinal(place)}" }
+      ui.label("{outcome} in {styles.stopwatch(time)}", style: styles.safe)
+    } else {
+      judges = race.warnings.map(warning => "{warning.judge.number}").join(", ")
+      ui.label("DISQUALIFIED by judges {judges}", style: styles.alarm)
+    }
+
+    ui.row(gap: 3, () => {
+      if report.words_per_minute(race.steps, time) is some(speed) { ui.label("{speed} wpm") }
+      ui.label((race.footfalls.size - race.steps).with_noun("wrong key", "wrong keys"))
+      bursts = race.footfalls.count(footfall => footfall.stride.is_burst())
+      ui.label(bursts.with_noun("rushed key", "rushed keys"))
+      ui.label(race.warnings.size.with_noun("warning", "warnings"))
+    })
+  })
+}
+
+fn results(race: Race) {
+  ui.panel("Results", width: :fit, padding: (1, 0), () => {
+    for index, standing in report.standings(race) { result_line(index + 1, standing) }
+  })
+}
+
+fn result_line(place: Int, standing: Standing) {
+  name = (standing.rival?.title else "You").pad_end(6)
+  style = if standing.rival is none { styles.walker } else { styles.plain }
+  if standing.time is some(time) {
+    ui.label("{styles.ordinal(place)}  {name} {styles.stopwatch(time)}", style: style)
+  } else {
+    ui.label("DQ   {name}", style: style)
+  }
+}
+
+// Returns the row that's selected now.
+fn word_list(race: Race, found: [Temptation], selected: Size, height: ui.Length) -> Size {
+  var now_selected = selected
+  ui.panel("Words that tempted you", width: :fill, height: height, padding: (1, 0), () => {
+    if found.is_empty() { return ui.text("None. You never broke stride.") }
+
+    now_selected = ui.table_list(
+      "words",
+      word_columns,
+      found.size,
+      selected,
+      takes_focus: false,
+      (row, column) => {
+        temptation = found[row]
+        match column {
+          0 => ui.label(temptation.word.spelling(race.passage))
+          1 => ui.label("{temptation.keys}", align: :right)
+          else => ui.label(temptation.worst.verdict(), style: styles.of_burst(temptation.worst))
+        }
+      },
+    )
+  })
+
+  now_selected
+}
+
+// The track at the moment of a burst, so that the player can check the verdict.
+fn photo(race: Race, temptation: Temptation) {
+  footfall = temptation.worst.footfall
+  word = temptation.word.spelling(race.passage)
+  caption = "\"{word}\" at {styles.stopwatch(footfall.time)}: {timing(footfall.stride)}"
+  ui.label(caption, style: styles.strong, align: :center)
+  track_view.show(race, footfall.at, footfall.time)
+}
+
+fn timing(burst: Stride) -> Text {
+  beat = burst.beat else panic("a burst always has a beat")
+  "a step of {burst.gap.ms()} ms, against your rhythm of {beat.ms()} ms"
+}
