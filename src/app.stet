@@ -10,6 +10,10 @@ pub const countdown = 3s
 // How long the end of a race stays on the screen, before the report.
 pub const final_pause = 1500ms
 
+// The next field's pace, as a percentage of the player's last speed. It leaves only the best rival
+// faster than they were, and not by much.
+const rematch_percent = 95
+
 pub data Heat {
   race: Race,
   gun: Duration,            // when the race starts, by the program's clock
@@ -43,7 +47,7 @@ pub fn App.leave_heat(edit self) {
   if race.status() == :walking { return }
 
   if report.words_per_minute(race.steps, race.last_time()) is some(speed) {
-    @change_pace(speed - @pace)
+    @change_pace(speed * rematch_percent / 100 - @pace)
   }
 
   if race.status() == :finished { @change_passage(1) }

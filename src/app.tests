@@ -18,7 +18,7 @@ test "the pace stops at its limits, and the passages go round" {
 
 test "a finish brings the next passage, and rivals of the player's speed" {
   var race = lonely_lap()
-  (gap, pace) = each((200ms, 60), (1ms, 300), (1m, 5), (0s, 40))
+  (gap, pace) = each((200ms, 57), (1ms, 300), (1m, 5), (0s, 40))
   while race.status() == :walking { step(edit race, gap) }
   expect lobby_after(race) == App { pace, passage: 1 }
 }
@@ -26,7 +26,7 @@ test "a finish brings the next passage, and rivals of the player's speed" {
 test "a disqualification brings the same passage again" {
   var race = lonely_lap()
   burst_at(edit race, [20, 60, 100])
-  expect lobby_after(race) == App { pace: 61 }
+  expect lobby_after(race) == App { pace: 57 }
 }
 
 test "giving up changes nothing" {

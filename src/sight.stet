@@ -13,8 +13,9 @@ pub data Viewpoint { eye: Point, facing: Direction }
 
 pub type Sight = out_of_view | screened | clear
 
-// How far a rival reaches to either side, with their elbows out.
-const body_radius = 20
+// How far a rival reaches to either side, with their elbows out. Much wider, and the pack becomes
+// a wall that hides a whole race.
+const body_radius = 12
 
 data Vector { x: Int, y: Int }
 

@@ -10,8 +10,8 @@ test "a judge sees 45 degrees to either side, and nothing behind" {
 }
 
 test "a rival screens the walker as far as their elbows reach" {
-  expect sight_past(each(-20, 0, 20), 80) == :screened
-  expect sight_past(each(-21, 21), 80) == :clear
+  expect sight_past(each(-12, 0, 12), 80) == :screened
+  expect sight_past(each(-13, 13), 80) == :clear
 }
 
 test "a rival behind the walker or behind the judge is no cover" {
@@ -31,7 +31,7 @@ test "blocking agrees with trigonometry" (xs: [Nearby; 3], ys: [Nearby; 3]) {
   // Whole coordinates this small are either exactly on an edge, or much further from it than this.
   rounding = 1e-9
   expect blocks(rival, eye, target)
-    == (rounding < along < range - rounding and aside.abs() < 20.0 + rounding)
+    == (rounding < along < range - rounding and aside.abs() < 12.0 + rounding)
 }
 
 fn polar(from: Point, to: Point) -> (F64, F64) {

@@ -32,9 +32,9 @@ fn lobby(edit app: App, now: Duration) {
   ui.column(padding: (1, 0), () => exhibition(now))
   ui.column(padding: (2, 0), () => {
     ui.text(
-      "Each right key is a step for you, the @. A key more than twice as fast as your rhythm is "
-        + "running, and a judge who sees it warns you. Warnings from three judges put you out. "
-        + "They see only what's lit, so use your rivals' shadows."
+      "You're the @, and each right key is a step. A key more than twice as fast as your rhythm is "
+        + "running, and if three judges see you run, you're out. They see only what's lit, so make "
+        + "use of your rivals' shadows."
     )
     ui.label("")
     passage = passages.all[app.passage]

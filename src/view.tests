@@ -134,7 +134,7 @@ test "the fastest steady rhythm wins" {
   expect screen.contains("YOU WON in 0:32.8") and screen.contains("2nd  Amara  0:33.1")
   expect screen.contains("You never broke stride")
   player.press("\r")
-  expect player.app == App { pace: 60, passage: 1 }
+  expect player.app == App { pace: 57, passage: 1 }
 }
 
 test "the report names the words, even if the typist carries on after being disqualified" {
