@@ -36,3 +36,8 @@ test "it says so if there's no terminal" {
   Terminal.attached = false
   expect main() == 1 and Log.lines.any(line => line.contains("can't use the terminal"))
 }
+
+test "a pace that's out of range is refused" {
+  Env.arguments = ["--pace", each("4", "301", "brisk")]
+  expect main() == 2
+}
