@@ -8,24 +8,24 @@ import ./rhythm { Stride }
 import ./styles
 
 const height = 3
-const chart_width = 24
+const chart_width = 18
+
+// In a narrower window, the chart would crowd out the warnings.
+const min_columns_for_chart = 70
 
 // How long a burst stays in the news.
 const news_time = 2s
 
 pub fn show(race: Race, time: Duration) {
-  ui.row(height: :fixed(height), gap: 2, padding: (1, 0), () => {
-    ui.canvas(width: :fixed(5), (edit frame) => draw_figure(edit frame, race))
-    ui.canvas(width: :fixed(chart_width), (edit frame) => draw_chart(edit frame, race))
-    ui.column(width: :fixed(5), () => {
-      ui.label("run", style: styles.muted)
-      ui.label("walk", style: styles.muted)
-    })
-
-    ui.column(width: :fill, () => {
-      warning_cards(race)
-      exposure_label(race, time)
-      news(race, time)
+  ui.with_size(height: :fixed(height), (columns, _) => {
+    ui.row(gap: 2, padding: (1, 0), () => {
+      ui.canvas(width: :fixed(5), (edit frame) => draw_figure(edit frame, race))
+      if columns >= min_columns_for_chart { chart(race) }
+      ui.column(width: :fill, () => {
+        warning_cards(race)
+        exposure_label(race, time)
+        news(race, time)
+      })
     })
   })
 }
@@ -46,6 +46,14 @@ fn pose(race: Race) -> Pose {
 fn draw_figure(edit frame: Frame, race: Race) {
   figure = pose(race)
   for row, line in figure.lines { frame.put(0, row, line, figure.style) }
+}
+
+fn chart(race: Race) {
+  ui.canvas(width: :fixed(chart_width), (edit frame) => draw_chart(edit frame, race))
+  ui.column(width: :fixed(4), () => {
+    ui.label("run", style: styles.muted)
+    ui.label("walk", style: styles.muted)
+  })
 }
 
 // A bar for each of the latest footfalls.

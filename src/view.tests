@@ -112,6 +112,16 @@ test "a warning is announced for a moment, and its card stays" {
   expect screen.contains("Warnings [1] [ ] [ ]") and screen.contains("can't warn you twice")
 }
 
+test "a small window keeps the passage and the warnings" {
+  var player = at_the_gun(5)
+  player.burst_at([18])
+  expect player.screen().contains("█")
+  player.session.resize((44, 12))
+  screen = player.screen()
+  expect screen.contains("Keep one foot") and screen.contains("Warnings [1] [ ] [ ]")
+  expect screen.contains("Enlarge the window")
+}
+
 test "the screen says who is giving cover" {
   var player = at_the_gun(60)
   player.burst_at([18])
