@@ -17,3 +17,17 @@
 5. A rival between me and a judge hides me from that judge.
 6. Once I've finished or been disqualified, no key changes my result.
 7. The report names every word in which I broke stride, and no other.
+
+## Other rules
+- The gun goes three seconds after Enter, and keys before it are ignored.
+- The first five keystrokes set the rhythm, and can't be bursts. A sprint that's kept up becomes the
+  new rhythm after five keys.
+- Capitals and punctuation have to match. Backspace, other keys that aren't characters, and anything
+  that the terminal marks as a paste aren't footfalls.
+- A keystroke is judged where the walker stood as it was struck.
+- A third warning on the last key disqualifies. A dead heat goes to the player.
+- Rivals aren't judged, and don't get in each other's way. They leave the track as they finish.
+- A rushed space or punctuation mark is reported with the word before it.
+- After a finish or a disqualification, the rivals' pace becomes 95% of the player's, within 5 to 300.
+  A finish also moves on to the next passage. Giving up changes neither.
+- Nothing is saved between runs.
