@@ -50,10 +50,7 @@ proof fn splits_at_median(gaps: [Duration], limit: Duration) {
   middle = (gaps.size - 1) / 2
   cut = if gaps[middle] > limit { middle } else { middle + 1 }
   prove gaps == gaps[..cut] + gaps[cut..]
-  count_join(gaps[..cut], gaps[cut..], gap => gap > limit)
   if gaps[middle] > limit {
     prove gaps[cut..].count(gap => gap > limit) == gaps.size - cut
-  } else {
-    prove gaps[..cut].count(gap => gap > limit) == 0
   }
 }

@@ -74,13 +74,6 @@ pub proof fn rivals_are_opaque(
   require walker.x == judge.eye.x + dx * far and walker.y == judge.eye.y + dy * far
   claim judge.look_at(walker, rivals) != :clear
 
-  line = judge.eye.to(walker)
-  pace_squared = dx * dx + dy * dy
-  prove pace_squared > 0
-  prove cross(line, judge.eye.to(rival)) == 0
-  prove dot(line, judge.eye.to(rival)) == near * far * pace_squared
-  prove dot(line, line) == far * far * pace_squared
-  prove 0 < near * far * pace_squared < far * far * pace_squared
   blocks_on_the_line(rival, judge.eye, walker)
 }
 
