@@ -1,6 +1,7 @@
 // One race and its rules. There's no clock here: the caller gives each time, counted from the gun.
 import ./rhythm { Stride }
 import ./rivals { Field, Pace }
+import ./sight
 import ./track { Judge }
 
 // One keystroke. `at` is how many steps the walker had taken, and so which character was due.
@@ -58,6 +59,14 @@ pub fn Race.last_time(self) -> Duration { @footfalls.last()?.time else 0s }
 // A footfall is judged where the walker stood as the key was struck, which is what the screen
 // showed.
 pub fn is_seen_running(field: Field, footfall: Footfall, judge: Judge) -> Bool {
+  spec scene = field.scene(footfall.at, footfall.time)
+  claim result
+    == (footfall.stride.is_burst()
+      and judge.viewpoint().faces(scene.walker)
+      and every rival in scene.rivals {
+        not sight.blocks(rival, judge.viewpoint().eye, scene.walker)
+      })
+
   footfall.stride.is_burst() and judge.sight_of(field.scene(footfall.at, footfall.time)) == :clear
 }
 
@@ -87,7 +96,9 @@ pub fn Race.strike(edit self, key: Char, time: Duration) {
       and footfall.stride.is_burst()
         == rhythm.outruns(footfall.stride.gap, (old self).recent_gaps())
       and every judge in Judge.all {
-        if is_seen_running(@field, footfall, judge) { @is_warned_by(judge) }
+        if is_seen_running(@field, footfall, judge) {
+          any warning in @warnings { warning.judge == judge }
+        }
       }
   }
 
