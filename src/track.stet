@@ -12,6 +12,7 @@ const straight_steps = 48
 const bend_steps = 36
 
 const half_lap = straight_steps + bend_steps
+const lap_steps = 2 * half_lap
 
 // The bends are centered this far to the east and west.
 pub const bend_center = straight_steps * step_length / 2
@@ -46,15 +47,58 @@ pub fn Judge.sight_of(self, scene: Scene) -> Sight {
   @viewpoint().look_at(scene.walker, scene.rivals)
 }
 
-// The judge whose field of view holds this point. On the track, no two of those overlap.
+// The judge whose field of view holds this point. Two of those overlap only well south of the
+// track.
 pub fn judge_facing(point: Point) -> Judge? {
+  claim if point.y < 160 {
+    every judge: Judge { (result == some(judge)) == judge.viewpoint().faces(point) }
+  }
+
   Judge.all.first_where(judge => judge.viewpoint().faces(point))
 }
 
 // Where a walker is with this many steps left. Every race ends on the same line, so a longer
 // passage starts further back.
 pub fn spot(lane: Lane, steps_left: Int) -> Point {
-  step = (finish_step - steps_left).floor_mod(2 * half_lap)
+  claim never panics
+  claim if steps_left == 0 { result == Point { x: 200, y: lane.radius } }
+
+  laps[Int(lane)].spots[steps_left.floor_mod(lap_steps)]
+}
+
+// Nobody leaves their lane, jumps, stands still or goes the wrong way, even between laps.
+pub proof fn steps_go_round(lane: Lane, steps_left: Size) {
+  claim is_in_lane(spot(lane, steps_left), lane)
+  claim is_step(spot(lane, steps_left + 1), spot(lane, steps_left))
+
+  prove laps[Int(lane)].lane == lane by { cases lane }
+  prove (steps_left + 1) % lap_steps == (steps_left % lap_steps + 1) % lap_steps
+}
+
+// A lane's spots, by the steps left in the lap.
+type Lap { lane: Lane, spots: List<Point> }
+  where spots.size == lap_steps and every left in 0..lap_steps {
+    is_in_lane(spots[left], lane) and is_step(spots[(left + 1) % lap_steps], spots[left])
+  }
+
+// The build works these out and checks each spot, since a proof can't follow trigonometry.
+const laps: List<Lap> =
+  Lane.all.map(lane => Lap { lane, spots: List.filled_by(lap_steps, left => survey(lane, left)) })
+
+// Less than a tenth of a step from the middle of the lane.
+pub fn is_in_lane(point: Point, lane: Lane) -> Bool {
+  into_bend = max(point.x.abs() - bend_center, 0)
+  (lane.radius - 1).pow(2) < into_bend.pow(2) + point.y.pow(2) < (lane.radius + 1).pow(2)
+}
+
+// About a step's length, and counterclockwise on the screen.
+fn is_step(from: Point, to: Point) -> Bool {
+  6 * 6 <= (to.x - from.x).pow(2) + (to.y - from.y).pow(2) <= 12 * 12
+    and from.x * to.y < from.y * to.x
+}
+
+fn survey(lane: Lane, steps_left: Int) -> Point {
+  step = (finish_step - steps_left).floor_mod(lap_steps)
   point = spot_on_first_half(lane, step % half_lap)
   if step < half_lap { point } else { Point { x: -point.x, y: -point.y } }
 }
