@@ -1,3 +1,5 @@
+import ./passages
+
 const field = Field { pace: 60, distance: 270 }
 
 test "a rival's time follows from the pace" {
@@ -29,4 +31,24 @@ test "rivals never go backward or skip a step" {
 
 test "the track empties as the rivals finish" {
   expect [0s, 50s, 1000h].map(time => field.positions(time).size) == [6, 5, 0]
+}
+
+// The race plan as a formula in floats, which may round a step to the next microsecond.
+test "rivals follow their plans on every passage" (pace: Pace, moment: u16) {
+  for passage in passages.all {
+    real = Field { pace, distance: passage.text.size }
+    for rival in Rival.all {
+      time = real.finish_time(rival) * Int(moment) / 65_536
+      gone = time.float_seconds() / real.finish_time(rival).float_seconds()
+      planned = (gone + F64(rival.surge) / 100.0 * gone * (1.0 - gone)) * F64(real.distance)
+      expect F64(real.steps(rival, time - 1us))
+        <= planned.floor()
+        <= F64(real.steps(rival, time + 1us))
+    }
+  }
+}
+
+test "nobody finishes early in the longest race there could be" {
+  (longest, rival) = (Field { pace: each(5, 300), distance: 1 << 48 }, each(Rival.all))
+  expect longest.position(rival, longest.finish_time(rival) - 1us) is not none
 }
