@@ -31,6 +31,22 @@ pub type Race {
   claim every i in 0..@warnings.size {
     every j in 0..i { @warnings[i].judge != @warnings[j].judge }
   }
+  // Each footfall is timed from the one before, and is a burst just when it outruns the last nine.
+  claim every i, footfall in @footfalls {
+    footfall.stride.gap == gap_before(@footfalls, i)
+      and footfall.stride.is_burst()
+        == rhythm.outruns(footfall.stride.gap, gaps_before(@footfalls, i))
+  }
+
+// The time from the footfall before this one, or from the gun.
+pub spec fn gap_before(footfalls: [Footfall], index: Int) -> Duration {
+  (footfalls.get(index)?.time else 0s) - (footfalls.get(index - 1)?.time else 0s)
+}
+
+// The gaps before each of the nine footfalls that lead up to this one.
+pub spec fn gaps_before(footfalls: [Footfall], index: Int) -> [Duration] {
+  range_list(max(index - 9, 0), index).map(earlier => gap_before(footfalls, earlier))
+}
 
 pub fn Race.new(passage: Str, pace: Pace) -> Race {
   characters = passage.char_list()
@@ -71,12 +87,16 @@ pub fn is_seen_running(field: Field, footfall: Footfall, judge: Judge) -> Bool {
 }
 
 fn Race.recent_gaps(self) -> List<Duration> {
+  claim result == gaps_before(@footfalls, @footfalls.size)
+
   @footfalls.last_items(rhythm.window).map(footfall => footfall.stride.gap)
 }
 
 // Records a keystroke and has it judged. A wrong key is a footfall too, but on the spot.
 pub fn Race.strike(edit self, key: Char, time: Duration) {
   spec counts = time >= 0s and (old self).status() == :walking
+
+  claim never panics
 
   // Nothing counts before the gun or after the end.
   claim if not counts { identical(self, old self) }
@@ -94,7 +114,7 @@ pub fn Race.strike(edit self, key: Char, time: Duration) {
       and footfall.at == old @steps
       and footfall.stride.gap == time - (old self).last_time()
       and footfall.stride.is_burst()
-        == rhythm.outruns(footfall.stride.gap, (old self).recent_gaps())
+        == rhythm.outruns(footfall.stride.gap, gaps_before(old @footfalls, old @footfalls.size))
       and every judge in Judge.all {
         if is_seen_running(@field, footfall, judge) {
           any warning in @warnings { warning.judge == judge }
@@ -117,4 +137,44 @@ pub fn Race.strike(edit self, key: Char, time: Duration) {
       @warnings.push(Warning { judge, footfall: @footfalls.size - 1 })
     }
   }
+}
+
+// A walker whose keys are from one to two beats apart never runs, and is never warned. They may
+// pause for any time, twice in every nine keys, and a long wait after the gun is one such pause.
+pub proof fn steady_races_are_clean(race: Race, beat: Duration) {
+  require every i in 1..race.footfalls.size {
+    gap_before(race.footfalls, i) >= beat
+      and gaps_before(race.footfalls, i).count(gap => gap > beat * 2) <= 2
+  }
+
+  claim every footfall in race.footfalls { not footfall.stride.is_burst() }
+  claim race.warnings.is_empty() and race.status() != :disqualified
+}
+
+// The same from the keys' times alone, for a walker who starts when they like and pauses once.
+pub proof fn a_pause_is_legal(race: Race, beat: Duration, pause: Int) {
+  require every i in 1..race.footfalls.size {
+    race.footfalls[i].time - race.footfalls[i - 1].time >= beat
+      and (i == pause or race.footfalls[i].time - race.footfalls[i - 1].time <= beat * 2)
+  }
+
+  claim every footfall in race.footfalls { not footfall.stride.is_burst() }
+  claim race.warnings.is_empty()
+
+  prove every i in 1..race.footfalls.size {
+    gaps_before(race.footfalls, i).count(gap => gap > beat * 2) <= 2
+  } by {
+    first = max(i - 9, 0)
+    count_two(gaps_before(race.footfalls, i), beat * 2, -first, pause - first)
+  }
+
+  steady_races_are_clean(race, beat)
+}
+
+// If no gap is over a limit but those at `a` and `b`, then at most two are.
+proof fn count_two(gaps: [Duration], limit: Duration, a: Int, b: Int) {
+  require every at, gap in gaps { gap <= limit or at == a or at == b }
+  claim gaps.count(gap => gap > limit) <= Int(a < gaps.size) + Int(b < gaps.size)
+
+  if not gaps.is_empty() { count_two(gaps[..gaps.size - 1], limit, a, b) }
 }

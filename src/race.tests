@@ -41,6 +41,24 @@ test "stopping to think in front of a judge is legal" {
   expect race.warnings.is_empty()
 }
 
+test "a late start and a pause are legal, even as the rhythm is being set" {
+  var race = lonely_lap()
+  step(edit race, each(0s, 1h))
+  walk_to(edit race, each(1..12))
+  step(edit race, 1h)
+  walk_to(edit race, 168)
+  expect race.footfalls.all(footfall => not footfall.stride.is_burst())
+}
+
+test "four slow keys are a pause, and five are a new rhythm" {
+  var race = lonely_lap()
+  (slow_keys, warnings) = each((4, 0), (5, 1))
+  walk_to(edit race, 55)
+  for _ in 0..slow_keys { step(edit race, 1s) }
+  walk_to(edit race, 80)
+  expect race.warnings.size == warnings
+}
+
 test "a burst in plain sight is warned" {
   var race = lonely_lap()
   at = each(52, 64, 76)
