@@ -27,6 +27,14 @@ pub type Race {
     warning.footfall < @footfalls.size
       and is_seen_running(@field, @footfalls[warning.footfall], warning.judge)
   }
+  // A judge warns at the first burst that they see.
+  claim every i, footfall in @footfalls {
+    every judge: Judge {
+      if is_seen_running(@field, footfall, judge) {
+        any warning in @warnings { warning.judge == judge and warning.footfall <= i }
+      }
+    }
+  }
   // No two warnings are from the same judge.
   claim every i in 0..@warnings.size {
     every j in 0..i { @warnings[i].judge != @warnings[j].judge }
@@ -62,8 +70,10 @@ pub fn Race.status(self) -> Status {
   if @steps == @passage.size { :finished } else { :walking }
 }
 
-pub fn Race.is_warned_by(self, judge: Judge) -> Bool {
-  @warnings.any(warning => warning.judge == judge)
+pub fn Race.is_warned_by(self, judge: Judge) -> Bool { has_warned(judge, @warnings) }
+
+fn has_warned(judge: Judge, warnings: [Warning]) -> Bool {
+  warnings.any(warning => warning.judge == judge)
 }
 
 // Whether the latest key was a wrong one.
@@ -133,7 +143,7 @@ pub fn Race.strike(edit self, key: Char, time: Duration) {
   if key == @passage[@steps] { @steps += 1 }
 
   for judge in Judge.all {
-    if is_seen_running(@field, footfall, judge) and not @is_warned_by(judge) {
+    if is_seen_running(@field, footfall, judge) and not has_warned(judge, @warnings) {
       @warnings.push(Warning { judge, footfall: @footfalls.size - 1 })
     }
   }

@@ -1,13 +1,31 @@
 // What there is to say about a race: who's ahead, who could see what, and which words broke stride.
-import ./race { Footfall, Race }
+import ./race { Footfall, Race, is_seen_running }
 import ./rivals { Field, Rival }
-import ./sight
+import ./sight { Sight }
 import ./track { Judge }
 
 pub type Exposure = blind_spot | screened(Judge, Rival) | in_sight(Judge)
 
 // Who could see a walker who has taken this many steps at this time.
 pub fn exposure(field: Field, steps: Size, time: Duration) -> Exposure {
+  spec scene = field.scene(steps, time)
+  claim never panics
+
+  // It agrees with each judge's own sight, which is what decides a warning.
+  claim every judge: Judge {
+    judge.sight_of(scene) == match result {
+      :in_sight(watcher) if watcher == judge => Sight.clear
+      :screened(watcher, _) if watcher == judge => :screened
+      else => :out_of_view
+    }
+  }
+
+  // The rival who's named is on the track, and in that judge's way.
+  claim if result is :screened(judge, rival) {
+    field.position(rival, time) is some(body)
+      and sight.blocks(body, judge.viewpoint().eye, scene.walker)
+  }
+
   walker = field.walker_spot(steps)
   judge = track.judge_facing(walker) else return :blind_spot
   cover = Rival.all.first_where(rival => {
@@ -22,6 +40,11 @@ pub data Burst { footfall: Footfall, exposure: Exposure, is_warned: Bool }
 
 // The footfall at this position in the record, if it was a burst.
 pub fn burst(race: Race, index: Size) -> Burst? {
+  require index < race.footfalls.size
+  claim never panics
+  claim (result is not none) == race.footfalls[index].stride.is_burst()
+  claim if result is some(found) { is_true_account(found, race, index) }
+
   footfall = race.footfalls[index]
   if not footfall.stride.is_burst() { return none }
   Burst {
@@ -29,6 +52,22 @@ pub fn burst(race: Race, index: Size) -> Burst? {
     exposure: exposure(race.field, footfall.at, footfall.time),
     is_warned: race.warnings.any(warning => warning.footfall == index),
   }
+}
+
+// Whether this tells of the burst at `index` in the record just as the judges dealt with it.
+pub spec fn is_true_account(found: Burst, race: Race, index: Int) -> Bool {
+  race.footfalls.get(index) == some(found.footfall)
+    and found.footfall.stride.is_burst()
+    and found.exposure == exposure(race.field, found.footfall.at, found.footfall.time)
+    and every judge: Judge {
+      (found.exposure == :in_sight(judge)) == is_seen_running(race.field, found.footfall, judge)
+        and (found.exposure == :in_sight(judge) and found.is_warned)
+          == any warning in race.warnings { warning.judge == judge and warning.footfall == index }
+        and if found.exposure == :in_sight(judge) and not found.is_warned {
+          any warning in race.warnings { warning.judge == judge and warning.footfall < index }
+        }
+    }
+    and (found.exposure is :in_sight(_) or not found.is_warned)
 }
 
 pub fn Burst.verdict(self) -> Text {

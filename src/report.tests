@@ -44,6 +44,14 @@ test "the report says who gave cover" {
   expect temptations(race)[0].worst.exposure == :screened(:east_bend, :amara)
 }
 
+test "each verdict says what came of the burst" {
+  var alone = lonely_lap(), in_the_pack = one_lap(60)
+  burst_at(edit alone, [41, 55, 65])
+  burst_at(edit in_the_pack, [22])
+  expect (temptations(alone) + temptations(in_the_pack)).map(found => found.worst.verdict())
+    == ["nobody was looking", "WARNED by judge 2", "seen again by judge 2", "hidden by Amara"]
+}
+
 test "the report has every burst and warning, and nothing else" (rushed: List<u8>, pace: Pace) {
   var race = one_lap(pace)
   while race.status() == :walking {
