@@ -22,6 +22,12 @@ pub type Race {
   pub readonly warnings: List<Warning> = [],
 }
   claim @steps <= @passage.size and @field.distance == @passage.size
+  // Each key was struck at a character of the passage, and the record never goes back in it.
+  claim every i, footfall in @footfalls {
+    footfall.at < @passage.size
+      and footfall.at <= @steps
+      and every j in 0..i { @footfalls[j].at <= footfall.at }
+  }
   // Every warning has a recorded burst behind it, of which that judge had a clear view.
   claim every warning in @warnings {
     warning.footfall < @footfalls.size

@@ -1,5 +1,5 @@
 // What there is to say about a race: who's ahead, who could see what, and which words broke stride.
-import ./race { Footfall, Race, is_seen_running }
+import ./race { Footfall, Race, Warning, is_seen_running }
 import ./rivals { Field, Rival }
 import ./sight { Sight }
 import ./track { Judge }
@@ -93,9 +93,19 @@ pub data Word { start: Int, end: Int }
 
 pub fn Word.has(self, at: Int) -> Bool { @start <= at < @end }
 
+// One whole word: it starts after a space and runs to the next, or else to an end of the passage.
+pub spec fn is_word(word: Word, passage: [Char]) -> Bool {
+  0 <= word.start < word.end <= passage.size
+    and (word.start == 0 or passage[word.start - 1] == ' ')
+    and (word.end == passage.size or passage[word.end - 1] == ' ')
+    and every at in word.start..word.end - 1 { passage[at] != ' ' }
+}
+
 pub fn word_at(passage: [Char], at: Size) -> Word {
   require at < passage.size
+  claim never panics
   claim 0 <= result.start <= at < result.end <= passage.size
+  claim is_word(result, passage)
 
   start = if passage[..at].find_last_where(c => c == ' ') is some(space) { space + 1 } else { 0 }
   end = if passage[at..].find(' ') is some(space) { at + space + 1 } else { passage.size }
@@ -115,8 +125,72 @@ pub data Temptation { word: Word, keys: Int, worst: Burst }
 
 // In the order typed. A long word that's warned by two judges is listed once for each warning.
 pub fn temptations(race: Race) -> List<Temptation> {
+  claim never panics
+
+  // Every word with a burst is named.
+  claim every footfall in race.footfalls {
+    if footfall.stride.is_burst() {
+      any line in result { line.word.start <= footfall.at < line.word.end }
+    }
+  }
+
+  // No other word is, and each line's verdict is the true one for a burst in that word.
+  claim every line in result { is_deserved(line, race) }
+
+  // No warning is left out.
+  claim every warning in race.warnings {
+    any line in result { shows_warning(line, race, warning) }
+  }
+
+  claim is_in_order(result)
+
+  // A word is never excused if a judge saw it run.
+  claim every line in result { is_not_excused(line, race, race.footfalls.size) }
+
+  // Each rushed key is counted once, and with its own word.
+  claim every word: Word {
+    if is_word(word, race.passage) {
+      keys_listed(result, word) == keys_rushed(race.footfalls, word)
+    }
+  }
+
+  claim result.sum(line => line.keys)
+    == race.footfalls.count(footfall => footfall.stride.is_burst())
+
   var found = List<Temptation>()
   for index in 0..race.footfalls.size {
+    invariant every footfall in race.footfalls[..index] {
+      if footfall.stride.is_burst() {
+        any line in found { line.word.start <= footfall.at < line.word.end }
+      }
+    }
+
+    invariant every line in found { is_deserved(line, race) }
+    invariant every warning in race.warnings {
+      if warning.footfall < index {
+        any line in found { shows_warning(line, race, warning) }
+      }
+    }
+
+    invariant found.sum(line => line.keys)
+      == race.footfalls[..index].count(footfall => footfall.stride.is_burst())
+    invariant every line in found { line.keys <= index }
+    invariant is_in_order(found)
+    invariant every line in found { is_not_excused(line, race, index) }
+    invariant every line in found {
+      every later in index..race.footfalls.size { line.word.start <= race.footfalls[later].at }
+    }
+
+    invariant every line in found {
+      every footfall in race.footfalls[index..] { line.word.start <= footfall.at }
+    }
+
+    invariant every word: Word {
+      if is_word(word, race.passage) {
+        keys_listed(found, word) == keys_rushed(race.footfalls[..index], word)
+      }
+    }
+
     next = burst(race, index) else continue
     word = word_at(race.passage, next.footfall.at)
     if edit found.last() is some(last)
@@ -130,6 +204,45 @@ pub fn temptations(race: Race) -> List<Temptation> {
   }
 
   found
+}
+
+spec fn is_deserved(line: Temptation, race: Race) -> Bool {
+  is_word(line.word, race.passage)
+    and line.word.start <= line.worst.footfall.at < line.word.end
+    and line.keys >= 1
+    and any index in 0..race.footfalls.size { is_true_account(line.worst, race, index) }
+}
+
+spec fn shows_warning(line: Temptation, race: Race, warning: Warning) -> Bool {
+  line.worst.is_warned
+    and line.worst.exposure == :in_sight(warning.judge)
+    and race.footfalls.get(warning.footfall) == some(line.worst.footfall)
+}
+
+spec fn is_not_excused(line: Temptation, race: Race, struck: Int) -> Bool {
+  line.worst.exposure is :in_sight(_) or every index, footfall in race.footfalls {
+    if index < struck and line.word.start <= footfall.at < line.word.end {
+      every judge: Judge { not is_seen_running(race.field, footfall, judge) }
+    }
+  }
+}
+
+// The words follow the passage, and one is repeated only to show another warning.
+spec fn is_in_order(lines: [Temptation]) -> Bool {
+  every i in 1..lines.size {
+    lines[i - 1].word.end <= lines[i].word.start
+      or (lines[i - 1].word == lines[i].word
+        and lines[i - 1].worst.is_warned
+        and lines[i].worst.is_warned)
+  }
+}
+
+spec fn keys_listed(lines: [Temptation], word: Word) -> Int {
+  lines.sum(line => if line.word == word { line.keys } else { 0 })
+}
+
+spec fn keys_rushed(footfalls: [Footfall], word: Word) -> Int {
+  footfalls.count(footfall => footfall.stride.is_burst() and word.start <= footfall.at < word.end)
 }
 
 // A line of the results. The player has no `rival`, and has no `time` unless they finished.

@@ -1,5 +1,6 @@
+import ./passages
 import ./rivals { Pace }
-import ./typist { burst_at, lonely_lap, one_lap, step, walk_to }
+import ./typist { burst_at, lonely_lap, one_lap, ragged_race, step, walk_to }
 
 fn tempting_words(race: Race) -> List<(Text, Int, Bool)> {
   temptations(race)
@@ -64,6 +65,82 @@ test "the report has every burst and warning, and nothing else" (rushed: List<u8
   expect found.all(line => line.keys == bursts.count(footfall => line.word.has(footfall.at)))
   expect found.all(line => line.keys > 0)
   expect found.count(line => line.worst.is_warned) == race.warnings.size
+}
+
+// The report in its plainest form. It goes through the text word by word, and asks the judges.
+fn plain_report(text: Str, race: Race) -> List<(Text, Int, Text)> {
+  var lines = List<(Text, Int, Text)>(), start = 0
+  for word in text.split(' ') {
+    end = start + word.size + 1
+    var verdicts = List<Text>()
+    for index, footfall in race.footfalls {
+      if not (footfall.stride.is_burst() and start <= footfall.at < end) { continue }
+      verdict = plain_verdict(race, index)
+      if verdict.starts_with("WARNED") and verdicts.any(other => other.starts_with("WARNED")) {
+        lines.push(plain_line(word, verdicts))
+        verdicts.clear()
+      }
+
+      verdicts.push(verdict)
+    }
+
+    if not verdicts.is_empty() { lines.push(plain_line(word, verdicts)) }
+    start = end
+  }
+
+  lines
+}
+
+fn plain_line(word: Str, verdicts: [Text]) -> (Text, Int, Text) {
+  gravest_first = ["WARNED", "seen", "hidden", "nobody"].flat_map(
+    start => verdicts.filter(verdict => verdict.starts_with(start))
+  )
+  (word.replace(",", "").replace(".", ""), verdicts.size, gravest_first[0])
+}
+
+fn plain_verdict(race: Race, index: Size) -> Text {
+  footfall = race.footfalls[index]
+  walker = track.spot(:outer, race.passage.size - footfall.at)
+  for judge in Judge.all {
+    if race.warnings.has(Warning { judge, footfall: index }) {
+      return "WARNED by judge {judge.number}"
+    }
+
+    if not judge.viewpoint().faces(walker) { continue }
+
+    for rival in Rival.all {
+      body = race.field.position(rival, footfall.time) else continue
+      if judge.viewpoint().look_at(walker, [body]) == :screened { return "hidden by {rival.title}" }
+    }
+
+    return "seen again by judge {judge.number}"
+  }
+
+  "nobody was looking"
+}
+
+test "a ragged race on each real passage gets the plain report" (seed: u16, pace: Pace) {
+  for passage in passages.all {
+    race = ragged_race(passage.text, pace, seed)
+    lines = temptations(race)
+      .map(line => (line.word.spelling(race.passage), line.keys, line.worst.verdict()))
+    expect lines == plain_report(passage.text, race)
+  }
+}
+
+test "a real word can be warned by two judges" {
+  text = passages.all[3].text
+  var race = Race.new(text, 300)
+  burst_at(edit race, [11, 19])
+  expect tempting_words(race) == [("gazpacho", 1, true), ("gazpacho", 1, true)]
+  expect plain_report(text, race).size == 2
+}
+
+test "a rushed wrong key is reported with the word that was due" {
+  var race = lonely_lap()
+  walk_to(edit race, 40)
+  race.strike(' ', race.last_time() + 10ms)
+  expect tempting_words(race) == [("cat", 1, false)]
 }
 
 test "the walker is told that they're in sight exactly when they are" (pace: Pace, lead: i8) {

@@ -1,4 +1,5 @@
 // A typist for the tests.
+import random
 import ./race { Race }
 import ./rivals { Pace }
 
@@ -27,4 +28,25 @@ pub fn burst_at(edit race: Race, steps: [Size]) {
     walk_to(edit race, at)
     step(edit race, steady_gap / 4)
   }
+}
+
+// Types to the end at about the rivals' pace, with rushes, pauses and wrong keys.
+pub fn ragged_race(passage: Str, pace: Pace, seed: u16) -> Race {
+  var race = Race.new(passage, pace), rng = random.new(seed)
+  (rush_chance, beat) = (0.02 * F64(1 + rng.below(10)), 12s / pace * 9 / 10)
+  while race.status() == :walking {
+    // Three warnings would end most races early, so the rushes start at a random step.
+    may_rush = race.steps >= Int(seed) % passage.size
+    percent = if may_rush and rng.chance(rush_chance) {
+      rng.below(50)
+    } else {
+      rng.between(80, 140)
+    }
+
+    pause = if rng.chance(0.01) { beat * 5 } else { 0s }
+    key = if rng.chance(0.1) { Char('#') } else { race.passage[race.steps] }
+    race.strike(key, race.last_time() + beat * percent / 100 + pause)
+  }
+
+  race
 }
