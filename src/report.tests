@@ -162,6 +162,19 @@ test "a walker at the field's pace finishes in the middle of it" {
     == ["Amara", "Bruno", "Chen", "You", "Dasha", "Emil", "Farid"]
 }
 
+test "each rival who's beaten is one place gained, and a dead heat is enough" {
+  (rival, place) =
+    each((Rival.amara, 1), (:bruno, 2), (:chen, 3), (:dasha, 4), (:emil, 5), (:farid, 6))
+  lost = each(0, 1)
+  var race = Race.new("a", each(5, 45, 300))
+  race.strike('a', race.field.finish_time(rival) + 1us * lost)
+
+  var names: List<Str> = ["Amara", "Bruno", "Chen", "Dasha", "Emil", "Farid"]
+  names.insert(place + lost - 1, "You")
+  expect final_place(race) == place + lost
+  expect standings(race).map(line => line.rival?.title else "You") == names
+}
+
 test "a dead heat goes to the player" {
   var race = Race.new("a", 60)
   (behind, place) = each((0us, 1), (1us, 2))
