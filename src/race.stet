@@ -22,6 +22,12 @@ pub type Race {
   pub readonly warnings: List<Warning> = [],
 }
   claim @steps <= @passage.size and @field.distance == @passage.size
+  // There's one step for each right key in the record, and no other way to move.
+  claim @steps == @footfalls.count(footfall => @passage.get(footfall.at) == some(footfall.key))
+  // Nothing changes a race that's over.
+  claim every method {
+    if (old self).status() != :walking { identical(self, old self) }
+  }
   // Each key was struck at a character of the passage, and the record never goes back in it.
   claim every i, footfall in @footfalls {
     footfall.at < @passage.size
@@ -63,6 +69,9 @@ pub spec fn gaps_before(footfalls: [Footfall], index: Int) -> [Duration] {
 }
 
 pub fn Race.new(passage: Str, pace: Pace) -> Race {
+  claim result.passage == passage.char_list() and result.field.pace == pace
+  claim result.footfalls.is_empty()
+
   characters = passage.char_list()
   Race { field: Field { pace, distance: characters.size }, passage: characters }
 }

@@ -33,6 +33,14 @@ fn dot(a: Vector, b: Vector) -> Int { a.x * b.x + a.y * b.y }
 fn cross(a: Vector, b: Vector) -> Int { a.x * b.y - a.y * b.x }
 
 pub fn Viewpoint.faces(self, target: Point) -> Bool {
+  // The target is at least as far ahead as it is to one side.
+  claim result == match @facing {
+    :north => @eye.y - target.y >= (target.x - @eye.x).abs()
+    :east => target.x - @eye.x >= (target.y - @eye.y).abs()
+    :south => target.y - @eye.y >= (target.x - @eye.x).abs()
+    :west => @eye.x - target.x >= (target.y - @eye.y).abs()
+  }
+
   line = @eye.to(target)
   cross(unit(@facing), line).abs() <= dot(unit(@facing), line)
 }
@@ -75,6 +83,51 @@ pub proof fn rivals_are_opaque(
   claim judge.look_at(walker, rivals) != :clear
 
   blocks_on_the_line(rival, judge.eye, walker)
+}
+
+// Nor past their elbows. A rival is seldom exactly on the line, so here the rival is anywhere
+// between the two, and the point `near / far` of the way along the line is within 12 of them.
+pub proof fn elbows_are_opaque(
+  judge: Viewpoint,
+  rival: Point,
+  walker: Point,
+  rivals: [Point],
+  near: Int,
+  far: Int,
+) {
+  spec (eye, line) = (judge.eye, judge.eye.to(walker))
+  spec miss_x = (rival.x - eye.x) * far - line.x * near
+  spec miss_y = (rival.y - eye.y) * far - line.y * near
+
+  require rivals.has(rival) and 0 < near < far
+  require miss_x * miss_x + miss_y * miss_y <= 12 * 12 * far * far
+  require 0 < dot(line, eye.to(rival)) < dot(line, line)
+
+  claim judge.look_at(walker, rivals) != :clear
+
+  nearest_is_square_on(line.x, line.y, miss_x, miss_y, cross(line, eye.to(rival)), far)
+  prove blocks(rival, eye, walker)
+}
+
+// No point of a line is nearer than the one that's square on, which is the one that `blocks` takes.
+proof fn nearest_is_square_on(x: Int, y: Int, miss_x: Int, miss_y: Int, aside: Int, scale: Int) {
+  require scale > 0 and aside * scale == x * miss_y - y * miss_x
+  require miss_x * miss_x + miss_y * miss_y <= 144 * scale * scale
+  claim aside * aside <= 144 * (x * x + y * y)
+
+  length = x * x + y * y
+  miss = miss_x * miss_x + miss_y * miss_y
+  along = x * miss_x + y * miss_y
+  across = x * miss_y - y * miss_x
+  prove across * across + along * along == length * miss
+  prove across * across == (aside * aside) * (scale * scale)
+  prove along * along >= 0 and length >= 0 and scale * scale > 0
+  cancel(aside * aside, scale * scale, length, miss)
+}
+
+proof fn cancel(aside: Int, scale: Int, length: Int, miss: Int) {
+  require scale > 0, length >= 0, miss <= 144 * scale, aside * scale <= length * miss
+  claim aside <= 144 * length
 }
 
 proof fn blocks_on_the_line(rival: Point, eye: Point, target: Point) {
