@@ -53,7 +53,16 @@ pub fn App.leave_heat(edit self) {
   if race.status() == :finished { @change_passage(1) }
 }
 
-pub fn Heat.strike(edit self, key: Char, now: Duration) { @race.strike(key, now - @gun) }
+pub fn Heat.strike(edit self, key: Char, now: Duration) {
+  // The race's times count from the gun.
+  claim if now < @gun or (old @race).status() != :walking {
+    identical(self, old self)
+  } else {
+    @race.footfalls.last() is some(last) and last.key == key and last.time == now - @gun
+  }
+
+  @race.strike(key, now - @gun)
+}
 
 // The race clock. It's negative during the countdown, and stops at the end.
 pub fn Heat.time(self, now: Duration) -> Duration {

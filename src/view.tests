@@ -1,6 +1,9 @@
 // These play the game through a Session, which runs the view with no terminal.
 import extra/tui { Frame }
 import ./app { Heat, countdown, final_pause }
+import ./report
+import ./rivals { Pace }
+import ./track
 import ./typist
 
 // `typed` is how much of the first passage has been typed.
@@ -22,6 +25,9 @@ fn Player.frame(edit self) -> Frame {
 }
 
 fn Player.screen(edit self) -> Text { @frame().text() }
+
+// The screen, with one space for each run of blanks.
+fn Player.screen_words(edit self) -> Text { @screen().words().list().join(" ") }
 
 fn Player.wait(edit self, time: Duration) { @session.advance(time) }
 
@@ -56,6 +62,12 @@ test "the arrows choose the passage and the rivals" {
   expect player.screen().contains("about 45 words")
   player.press("\r")
   expect player.screen().contains("A punctual archaeologist")
+}
+
+test "the other two arrows go back" {
+  var player = in_lobby(40)
+  player.press("\x1b[A\x1b[D")
+  expect player.app == App { pace: 35, passage: passages.all.size - 1 }
 }
 
 test "nobody moves during the countdown" {
@@ -149,7 +161,7 @@ test "the fastest steady rhythm wins" {
 
 test "the report names the words, even if the typist carries on after being disqualified" {
   var player = after_race(5, [18, 19, 29, 64, 95])
-  screen = player.screen().words().list().join(" ")
+  screen = player.screen_words()
   expect screen.contains("DISQUALIFIED by judges 1, 2, 3") and screen.contains("DQ You")
   expect screen.contains("0 wrong keys 5 rushed keys 3 warnings")
   expect screen.contains("the 2 WARNED by judge 1")
@@ -165,6 +177,81 @@ test "Tab shows a photo of the selected word" {
   expect player.screen().has('@')
   player.press("\t")
   expect player.screen().contains("Results")
+}
+
+test "the headline and the results agree about a lower place" {
+  var player = after_race(60, [])
+  screen = player.screen_words()
+  expect screen.contains("You finished 4th in 0:32.8")
+
+  lines = [
+    "1st Amara 0:30.3", "2nd Bruno 0:31.5", "3rd Chen 0:32.4", "4th You 0:32.8", "5th Dasha 0:33.4",
+    "6th Emil 0:34.8", "7th Farid 0:36.4",
+  ]
+  expect lines.all(line => screen.contains(line))
+}
+
+// A race that ended this long ago.
+fn watching(race: Race, since: Duration) -> Player {
+  var player = in_lobby(race.field.pace)
+  player.app.heat = Heat { race, gun: -race.last_time() - since }
+  _ = player.frame()
+  player
+}
+
+test "the arrows reach every word of a long report" {
+  text = passages.all[each(0..passages.all.size)].text
+  var race = Race.new(text, 5)
+  while race.status() == :walking {
+    watcher = track.judge_facing(race.field.walker_spot(race.steps))
+    is_safe = watcher is none | some(:back_straight) | some(:finish_line)
+    typist.step(edit race, if is_safe and race.steps % 3 == 0 { 50ms } else { 200ms })
+  }
+
+  found = report.temptations(race)
+  var player = watching(race, final_pause)
+  expect found.size > 15  // More than the list has room for.
+  for line in found {
+    row = "{line.word.spelling(race.passage)} {line.keys} {line.worst.verdict()}"
+    expect player.screen_words().contains(row)
+    player.press("\x1b[B")
+  }
+}
+
+test "the longest word of any passage fits in the report" {
+  longest = passages.all.flat_map(passage => passage.text.words().list()).max_by(word => word.size)
+  word = longest else panic("there are no passages")
+  var race = Race.new("Go on then {word}", 5)
+  typist.burst_at(edit race, [11])
+  typist.walk_to(edit race, race.passage.size)
+  var player = watching(race, final_pause)
+  expect player.screen_words().contains("│ {word} 1 ")
+}
+
+// All but Enter and Esc, which leave the report.
+table LateKey | bytes: Str {
+  letter      | "e"
+  space       | " "
+  quit        | "q"
+  backspace   | "\x7f"
+  tab         | "\t"
+  up          | "\x1b[A"
+  down        | "\x1b[B"
+  left        | "\x1b[D"
+}
+
+test "no key changes the result on the way to the report" (
+  keys: [LateKey; 6],
+  seed: u16,
+  pace: Pace,
+) {
+  race = typist.ragged_race(passages.all[Int(seed) % passages.all.size].text, pace, seed)
+  var player = watching(race, 0s)
+  for key in keys {
+    player.press(key.bytes)
+    player.wait(final_pause / 3)
+    expect player.app.heat?.race == race and not player.session.has_quit()
+  }
 }
 
 test "every screen can be drawn at any size" (columns: u8, rows: u8) {
