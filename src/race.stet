@@ -193,6 +193,7 @@ pub proof fn a_pause_is_legal(race: Race, beat: Duration, pause: Int) {
     count_two(gaps_before(race.footfalls, i), beat * 2, -first, pause - first)
   }
 
+  // The start and the pause are the only two long gaps.
   steady_races_are_clean(race, beat)
 }
 

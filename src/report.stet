@@ -142,6 +142,7 @@ pub fn temptations(race: Race) -> List<Temptation> {
     any line in result { shows_warning(line, race, warning) }
   }
 
+  // The words are in order, and none is repeated without need.
   claim is_in_order(result)
 
   // A word is never excused if a judge saw it run.
@@ -181,16 +182,6 @@ pub fn temptations(race: Race) -> List<Temptation> {
       every later in index..race.footfalls.size { line.word.start <= race.footfalls[later].at }
     }
 
-    invariant every line in found {
-      every footfall in race.footfalls[index..] { line.word.start <= footfall.at }
-    }
-
-    invariant every word: Word {
-      if is_word(word, race.passage) {
-        keys_listed(found, word) == keys_rushed(race.footfalls[..index], word)
-      }
-    }
-
     next = burst(race, index) else continue
     word = word_at(race.passage, next.footfall.at)
     if edit found.last() is some(last)
@@ -219,6 +210,7 @@ spec fn shows_warning(line: Temptation, race: Race, warning: Warning) -> Bool {
     and race.footfalls.get(warning.footfall) == some(line.worst.footfall)
 }
 
+// Only the first `struck` footfalls are looked at.
 spec fn is_not_excused(line: Temptation, race: Race, struck: Int) -> Bool {
   line.worst.exposure is :in_sight(_) or every index, footfall in race.footfalls {
     if index < struck and line.word.start <= footfall.at < line.word.end {
@@ -288,7 +280,6 @@ pub fn standings(race: Race) -> List<Standing> {
 
   var lines = rival_standings(race.field)
   proof faster_come_first(lines, race.last_time())
-  spec rivals_only = lines
   prove lines.count(line => is_under(line, race.last_time()))
     == Rival.all.count(rival => race.field.finish_time(rival) < race.last_time())
   if final_place(race) is some(place) {
@@ -330,6 +321,7 @@ fn rival_standings(field: Field) -> List<Standing> {
   lines
 }
 
+// Counting the lines under a time is counting the rivals that they were made from.
 proof fn counts_agree(lines: [Standing], order: [Rival], field: Field, time: Duration) {
   require lines.size == order.size,
     every at, line in lines { line.time == some(field.finish_time(order[at])) }

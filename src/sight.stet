@@ -106,7 +106,6 @@ pub proof fn elbows_are_opaque(
   claim judge.look_at(walker, rivals) != :clear
 
   nearest_is_square_on(line.x, line.y, miss_x, miss_y, cross(line, eye.to(rival)), far)
-  prove blocks(rival, eye, walker)
 }
 
 // No point of a line is nearer than the one that's square on, which is the one that `blocks` takes.
@@ -119,13 +118,15 @@ proof fn nearest_is_square_on(x: Int, y: Int, miss_x: Int, miss_y: Int, aside: I
   miss = miss_x * miss_x + miss_y * miss_y
   along = x * miss_x + y * miss_y
   across = x * miss_y - y * miss_x
+
+  // Pythagoras, with each side scaled by the line's length.
   prove across * across + along * along == length * miss
-  prove across * across == (aside * aside) * (scale * scale)
   prove along * along >= 0 and length >= 0 and scale * scale > 0
-  cancel(aside * aside, scale * scale, length, miss)
+  cancel_scale(aside * aside, scale * scale, length, miss)
 }
 
-proof fn cancel(aside: Int, scale: Int, length: Int, miss: Int) {
+// Divides both sides by `scale`. Each of these numbers is a square.
+proof fn cancel_scale(aside: Int, scale: Int, length: Int, miss: Int) {
   require scale > 0, length >= 0, miss <= 144 * scale, aside * scale <= length * miss
   claim aside <= 144 * length
 }

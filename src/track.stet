@@ -71,7 +71,6 @@ pub proof fn steps_go_round(lane: Lane, steps_left: Size) {
   claim is_in_lane(spot(lane, steps_left), lane)
   claim is_step(spot(lane, steps_left + 1), spot(lane, steps_left))
 
-  prove laps[Int(lane)].lane == lane by { cases lane }
   prove (steps_left + 1) % lap_steps == (steps_left % lap_steps + 1) % lap_steps
 }
 
