@@ -7,6 +7,9 @@
   two keys with one finger in front of a judge earns a warning.
 - **What about a laggy connection?** A terminal doesn't say when a key was struck, so keys are timed
   as they arrive. Keys that a network holds up and delivers together look like a burst.
+- **When does pausing become a new rhythm?** Rule 4 doesn't say. Once most of the recent gaps are long,
+  they're the rhythm, and going back to the old pace is a burst. That takes five slow keys in nine, or
+  as few as three at the start of a race, where the wait after the gun counts as one.
 
 ## Rules that must always hold
 1. Only the right character moves me forward, and it always moves me exactly one step.
@@ -27,7 +30,8 @@
 - A keystroke is judged where the walker stood as it was struck.
 - A third warning on the last key disqualifies. A dead heat goes to the player.
 - Rivals aren't judged, and don't get in each other's way. They leave the track as they finish.
-- A rushed space or punctuation mark is reported with the word before it.
+- A rushed space or punctuation mark is reported with the word before it, and a rushed wrong key with
+  the word that was due. A word that two judges warn is listed once for each.
 - After a finish or a disqualification, the rivals' pace becomes 95% of the player's, within 5 to 300.
   A finish also moves on to the next passage. Giving up changes neither.
 - Nothing is saved between runs.
