@@ -1,7 +1,11 @@
 // These tests run the real main on a fake terminal. Time is simulated, so waiting takes no time.
+import sim
 import sockets { FakeSignals }
 import system { FakeEnv, FakeLog, FakeStdin, FakeStdout }
+import tasks
 import unix { FakeTerminal }
+import extra/tui
+import ./passages
 
 with Env = FakeEnv.new(),
   Log = FakeLog.new(),
@@ -40,4 +44,34 @@ test "it says so if there's no terminal" {
 test "a pace that's out of range is refused" {
   Env.arguments = ["--pace", each("4", "301", "brisk")]
   expect main() == 2
+}
+
+// A terminal that takes this long over each byte that it's sent.
+type SlowTerminal { byte_time: Duration }
+
+SlowTerminal is Stdout {
+  forward write, flush
+
+  fn write_unbuffered(self, data: [u8], more_ms: Int) -> Stdout.write_unbuffered {
+    if not tasks.sleep(@byte_time * data.size) is :woke { return :canceled }
+    Stdout.write_unbuffered(data, more_ms)
+  }
+}
+
+// What the terminal showed just before the program left the full screen.
+fn last_screen() -> tui.Frame {
+  var pane = tui.Pane.new(80, 24, 0)
+  _ = pane.push(Stdout.out.cut_bytes("\x1b[?1049l").0)
+  pane.frame(0)
+}
+
+test "a steady typist walks cleanly on a terminal that can't keep up" {
+  run_as_written()
+  sim.set_max_delay(0ms)
+  Stdin.after(1s, "\r")
+  for at, key in passages.all[0].text.bytes { Stdin.after(4100ms + 100ms * at, [key]) }
+  Stdin.after(2m, "\x03")
+  with Stdout = SlowTerminal { byte_time: 125us } { _ = main() }
+  screen = last_screen().text()
+  expect screen.contains("YOU WON in 0:16.4") and screen.contains("0 rushed keys")
 }
