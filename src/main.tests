@@ -5,7 +5,10 @@ import system { FakeEnv, FakeLog, FakeStdin, FakeStdout }
 import tasks
 import unix { FakeTerminal }
 import extra/tui
+import ./app { Heat }
 import ./passages
+import ./race { Race }
+import ./typist
 
 with Env = FakeEnv.new(),
   Log = FakeLog.new(),
@@ -46,14 +49,16 @@ test "a pace that's out of range is refused" {
   expect main() == 2
 }
 
-// A terminal that takes this long over each byte that it's sent.
-type SlowTerminal { byte_time: Duration }
+// A terminal that takes `byte_time` over each byte that it's sent, and takes none during its stall.
+type SlowTerminal { byte_time: Duration, stall: (MonotonicTime, MonotonicTime)? = none }
 
 SlowTerminal is Stdout {
   forward write, flush
 
   fn write_unbuffered(self, data: [u8], more_ms: Int) -> Stdout.write_unbuffered {
-    if not tasks.sleep(@byte_time * data.size) is :woke { return :canceled }
+    now = Clock.monotonic()
+    stalled = if @stall is some((start, end)) and start <= now < end { end - now } else { 0s }
+    if not tasks.sleep(stalled + @byte_time * data.size) is :woke { return :canceled }
     Stdout.write_unbuffered(data, more_ms)
   }
 }
@@ -74,4 +79,42 @@ test "a steady typist walks cleanly on a terminal that can't keep up" {
   with Stdout = SlowTerminal { byte_time: 125us } { _ = main() }
   screen = last_screen().text()
   expect screen.contains("YOU WON in 0:16.4") and screen.contains("0 rushed keys")
+}
+
+// Up to half a millisecond a byte, with a stall of up to 25 s that begins in the first five.
+type Slowness { byte_time: u8, stall_start: u8, stall_length: u8 }
+
+fn Slowness.terminal(self) -> SlowTerminal {
+  start = Clock.monotonic() + 20ms * Int(@stall_start)
+  SlowTerminal {
+    byte_time: 2us * Int(@byte_time),
+    stall: (start, start + 100ms * Int(@stall_length)),
+  }
+}
+
+// The screen that the view gives, long after the race.
+fn final_screen(take app: App) -> Text {
+  var shown = app, session = ui.Session.new((80, 24))
+  session.advance(1h)
+  session.render((edit provider) => with ui.View = edit provider { view.show(edit shown) }).text()
+}
+
+test "keys are timed as they arrive, and the screen catches up, however slow the terminal is" (
+  slowness: Slowness,
+  gaps: [u8; 12],
+) {
+  run_as_written()
+  sim.set_max_delay(0ms)
+  var race = Race.new("Go on, then.", 45)
+  var app = App { pace: 45, heat: Heat { race, gun: 0s } }
+  for gap in gaps {
+    key = race.passage[race.steps]
+    typist.step(edit race, 2ms * Int(gap))
+    Stdin.after(race.last_time(), "{key}")
+  }
+
+  Stdin.after(2m, "\x03")
+  with Stdout = slowness.terminal() { _ = run_on_screen(edit app) }
+  expect app.heat?.race == race
+  expect last_screen().text() == final_screen(app)
 }
