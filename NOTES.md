@@ -34,4 +34,6 @@
   the word that was due. A word that two judges warn is listed once for each.
 - After a finish or a disqualification, the rivals' pace becomes 95% of the player's, within 5 to 300.
   A finish also moves on to the next passage. Giving up changes neither.
+- A terminal that's slow to take the screen doesn't change when a key counts. If it falls far behind,
+  frames are skipped until it catches up.
 - Nothing is saved between runs.

@@ -118,3 +118,15 @@ test "keys are timed as they arrive, and the screen catches up, however slow the
   expect app.heat?.race == race
   expect last_screen().text() == final_screen(app)
 }
+
+test "Ctrl-Z waits for the frames on their way, and none lands in the shell" (slowness: Slowness) {
+  run_as_written()
+  Stdin.after(1s, "\r")
+  Stdin.after(1100ms, "\x1a")
+  Stdin.after(2s, "\x03")
+  with Stdout = slowness.terminal() { expect main() == 130 }
+  expect last_screen().text().contains("On your marks")
+
+  after_leaving = Stdout.out.utf8_lossy().split_text("\x1b[?1049l").list()
+  expect after_leaving[1..].map(output => output.cut_text("\x1b[?1049h").0) == ["", ""]
+}
