@@ -124,6 +124,31 @@ test "a warning is announced for a moment, and its card stays" {
   expect screen.contains("Warnings [1] [ ] [ ]") and screen.contains("can't warn you twice")
 }
 
+test "a warning is announced before the first step" {
+  var player = at_the_gun(300)
+  for key in "keep one".chars {
+    player.wait(200ms)
+    player.press("{key}")
+  }
+
+  player.press(" ")
+  expect player.screen().contains(`Ran "Keep": WARNED by judge 5`)
+}
+
+test "a warning is still announced when the rush goes on into the next word" {
+  var player = at_the_gun(5)
+  player.burst_at([19, 20, 21])
+  expect player.screen().contains(`Ran "the": WARNED by judge 1`)
+}
+
+test "a later burst in the same word is announced too" {
+  var player = at_the_gun(5)
+  player.burst_at([22])
+  player.step(3s)
+  player.burst_at([24])
+  expect player.screen().contains(`Ran "ground": seen again by judge 1`)
+}
+
 test "a small window keeps the passage and the warnings" {
   var player = at_the_gun(5)
   player.burst_at([18])
