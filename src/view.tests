@@ -224,6 +224,37 @@ fn watching(race: Race, since: Duration) -> Player {
   player
 }
 
+table Tempo | gap: Duration {
+  rushed    | 50ms
+  steady    | 200ms
+  halting   | 1s
+}
+
+test "every burst and warning is in the news for two seconds, and no longer" (
+  start: u8,
+  keys: [(Tempo, Bool); 10],
+  since: u8,
+  pace: Pace,
+) {
+  var race = typist.one_lap(pace)
+  typist.walk_to(edit race, Int(start) / 2)
+  for (tempo, is_right) in keys {
+    race.strike(if is_right { race.passage[race.steps] } else { '#' }, race.last_time() + tempo.gap)
+  }
+
+  wait = 10ms * Int(since)
+  var player = watching(race, wait)
+  screen = player.screen()
+  cutoff = race.last_time() + wait - 2s
+  expect screen.contains(`Ran "`)
+    == race.footfalls.any(footfall => footfall.stride.is_burst() and footfall.time > cutoff)
+  if race.warnings.last() is some(warning) and race.footfalls[warning.footfall].time > cutoff {
+    expect screen.contains("WARNED by judge {warning.judge.number}")
+  } else {
+    expect not screen.contains("WARNED")
+  }
+}
+
 test "the arrows reach every word of a long report" {
   text = passages.all[each(0..passages.all.size)].text
   var race = Race.new(text, 5)
