@@ -28,6 +28,7 @@
 - Capitals and punctuation have to match. Backspace, other keys that aren't characters, and anything
   that the terminal marks as a paste aren't footfalls.
 - A keystroke is judged where the walker stood as it was struck.
+- A burst is announced for two seconds, or until the next. Only another warning replaces a warning.
 - A third warning on the last key disqualifies. A dead heat goes to the player.
 - Rivals aren't judged, and don't get in each other's way. They leave the track as they finish.
 - A rushed space or punctuation mark is reported with the word before it, and a rushed wrong key with

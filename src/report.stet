@@ -70,6 +70,16 @@ pub spec fn is_true_account(found: Burst, race: Race, index: Int) -> Bool {
     and (found.exposure is :in_sight(_) or not found.is_warned)
 }
 
+// The latest burst after this time that was warned, or else just the latest.
+pub fn newsworthy_burst(race: Race, since: Duration) -> Burst? {
+  if race.warnings.last() is some(warning) and race.footfalls[warning.footfall].time > since {
+    return burst(race, warning.footfall)
+  }
+
+  latest = try race.footfalls.find_last_where(footfall => footfall.stride.is_burst())
+  if race.footfalls[latest].time > since { burst(race, latest) } else { none }
+}
+
 pub fn Burst.verdict(self) -> Text {
   match @exposure {
     :blind_spot => "nobody was looking"

@@ -114,16 +114,15 @@ fn news(race: Race, time: Duration) {
       seconds = (-time).micros().ceil_div(1s.micros())
       ui.label("On your marks... {seconds}", style: styles.caution)
     }
-    :walking if race.steps == 0 => ui.label("WALK!", style: styles.safe)
-    :walking => burst_news(race, time)
+    :walking => walking_news(race, time)
   }
 }
 
-fn burst_news(race: Race, time: Duration) {
-  latest = report.temptations(race).last() else return
-  if time - latest.worst.footfall.time >= news_time { return }
-  ui.label(
-    "Ran \"{latest.word.spelling(race.passage)}\": {latest.worst.verdict()}",
-    style: styles.of_burst(latest.worst),
-  )
+fn walking_news(race: Race, time: Duration) {
+  if report.newsworthy_burst(race, time - news_time) is some(burst) {
+    word = report.word_at(race.passage, burst.footfall.at).spelling(race.passage)
+    ui.label("Ran \"{word}\": {burst.verdict()}", style: styles.of_burst(burst))
+  } else if race.steps == 0 {
+    ui.label("WALK!", style: styles.safe)
+  }
 }
