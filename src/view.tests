@@ -195,6 +195,18 @@ test "the report names the words, even if the typist carries on after being disq
   expect screen.contains("zigzag 1 WARNED by judge 3")
 }
 
+test "a disqualified leader isn't shown in first place" {
+  var player = at_the_gun(5)
+  player.burst_at([18, 64, 95])
+  expect player.screen_words().starts_with("0:18.7 DQ 68 to go")
+}
+
+test "a race that's won can't be given up" {
+  var player = at_the_gun(5)
+  player.walk_to(164)
+  expect not player.screen().contains("give up")
+}
+
 test "Tab shows a photo of the selected word" {
   var player = after_race(5, [18, 29])
   player.press("\x1b[B\t")
