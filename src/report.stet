@@ -376,6 +376,7 @@ proof fn faster_come_first(lines: [Standing], time: Duration) {
 pub fn place_at(race: Race, time: Duration) -> Int {
   claim never panics
   claim result == 7 - Rival.all.count(rival => race.field.steps(rival, time) <= race.steps)
+  claim if race.status() != :walking { some(result) == final_place(race) }
 
   1 + Rival.all.count(rival => race.field.steps(rival, time) > race.steps)
 }
