@@ -34,7 +34,8 @@
 - A rushed space or punctuation mark is reported with the word before it, and a rushed wrong key with
   the word that was due. A word that two judges warn is listed once for each.
 - After a finish or a disqualification, the rivals' pace becomes 95% of the player's, within 5 to 300.
-  A finish also moves on to the next passage. Giving up changes neither.
+  A finish also moves on to the next passage. Giving up changes neither. Once the race is over, Esc
+  goes to the lobby, and the result stands.
 - A terminal that's slow to take the screen doesn't change when a key counts. If it falls far behind,
   frames are skipped until it catches up.
 - Nothing is saved between runs.

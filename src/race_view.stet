@@ -34,11 +34,10 @@ pub fn show(edit heat: Heat, now: Duration) {
 fn scoreboard(race: Race, time: Duration) {
   ui.row(gap: 3, padding: (1, 0), () => {
     ui.label(styles.stopwatch(time), style: styles.strong)
-    place = report.final_place(race) else report.place_at(race, time)
-    ui.label(styles.ordinal(place), style: styles.strong)
+    ui.label(report.place_at(race, time).map(styles.ordinal) else "DQ", style: styles.strong)
     ui.label("{race.passage.size - race.steps} to go", align: :right, width: :fixed(9))
     if report.words_per_minute(race.steps, time) is some(speed) { ui.label("{speed} wpm") }
     ui.spacer()
-    ui.label("Esc give up", style: styles.muted)
+    if race.status() == :walking { ui.label("Esc give up", style: styles.muted) }
   })
 }

@@ -372,12 +372,16 @@ proof fn faster_come_first(lines: [Standing], time: Duration) {
   if not lines.is_empty() { faster_come_first(lines[..lines.size - 1], time) }
 }
 
-// The player's place during the race.
-pub fn place_at(race: Race, time: Duration) -> Int {
+// The player's place at this time. They have none if they've been disqualified.
+pub fn place_at(race: Race, time: Duration) -> Int? {
   claim never panics
-  claim result == 7 - Rival.all.count(rival => race.field.steps(rival, time) <= race.steps)
-  claim if race.status() != :walking { some(result) == final_place(race) }
+  claim if race.status() == :walking {
+    result == some(7 - Rival.all.count(rival => race.field.steps(rival, time) <= race.steps))
+  } else {
+    result == final_place(race)
+  }
 
+  if race.status() != :walking { return final_place(race) }
   1 + Rival.all.count(rival => race.field.steps(rival, time) > race.steps)
 }
 

@@ -184,8 +184,11 @@ test "a dead heat goes to the player" {
 
 test "a disqualified leader comes last, with no time" {
   var race = lonely_lap()
-  burst_at(edit race, [20, 60, 167])
+  burst_at(edit race, [20, 60])
+  walk_to(edit race, 167)
   expect place_at(race, race.last_time()) == 1
+  burst_at(edit race, [167])
+  expect place_at(race, race.last_time()) is none
   expect standings(race).last() == Standing { rival: none, time: none }
 }
 
