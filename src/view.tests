@@ -207,6 +207,12 @@ test "a race that's won can't be given up" {
   expect not player.screen().contains("give up")
 }
 
+test "a short window still lists the words" {
+  var player = after_race(5, [18])
+  player.session.resize((80, 12))
+  expect player.screen_words().contains("the 1 WARNED by judge 1")
+}
+
 test "Tab shows a photo of the selected word" {
   var player = after_race(5, [18, 29])
   player.press("\x1b[B\t")
