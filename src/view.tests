@@ -292,6 +292,26 @@ test "the arrows reach every word of a long report" {
   }
 }
 
+// From the smallest window that the race screen is tested in.
+type Columns = Int where 44 <= it <= 100
+type Rows = Int where 12 <= it <= 30
+
+test "the report shows each of its words in any window" (
+  size: (Columns, Rows),
+  shows_photo: Bool,
+  seed: u16,
+  pace: Pace,
+) {
+  race = typist.ragged_race(passages.all[Int(seed) % passages.all.size].text, pace, seed)
+  var player = watching(race, final_pause)
+  player.session.resize(size)
+  if shows_photo { player.press("\t") }
+  for line in report.temptations(race) {
+    expect player.screen_words().contains("│ {line.word.spelling(race.passage)} ")
+    player.press("\x1b[B")
+  }
+}
+
 test "the longest word of any passage fits in the report" {
   longest = passages.all.flat_map(passage => passage.text.words().list()).max_by(word => word.size)
   word = longest else panic("there are no passages")
