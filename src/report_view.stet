@@ -14,6 +14,9 @@ const word_columns = [
   ui.TableColumn { title: "Verdict", width: :fill },
 ]
 
+// Seven walkers and a border. In a short window, the passage gives way to these and the words.
+const results_rows = 9
+
 // No letter does anything here, since a disqualified typist may not have looked up yet.
 pub fn show(edit heat: Heat) {
   race = heat.race
@@ -25,10 +28,15 @@ pub fn show(edit heat: Heat) {
       heat.selected_word = word_list(race, found, heat.selected_word, :fixed(7))
     } else {
       headline(race)
-      passage_view.marked(race, found, selected?.word)
-      ui.row(height: :fill, () => {
-        results(race)
-        heat.selected_word = word_list(race, found, heat.selected_word, :fill)
+      ui.with_size((_, rows) => {
+        ui.column(height: :at_most(max(rows - results_rows, 0)), () => {
+          passage_view.marked(race, found, selected?.word)
+        })
+
+        ui.row(height: :fill, () => {
+          results(race)
+          heat.selected_word = word_list(race, found, heat.selected_word, :fill)
+        })
       })
     }
 
