@@ -54,11 +54,18 @@ pub fn App.leave_heat(edit self) {
 }
 
 pub fn Heat.strike(edit self, key: Char, now: Duration) {
-  // The race's times count from the gun.
+  claim @gun == old @gun
+    and @race.passage == (old @race).passage
+    and @race.field == (old @race).field
+
+  // Each key is one footfall, timed from the gun.
   claim if now < @gun or (old @race).status() != :walking {
     identical(self, old self)
   } else {
-    @race.footfalls.last() is some(last) and last.key == key and last.time == now - @gun
+    @race.footfalls.last() is some(last)
+      and @race.footfalls == (old @race).footfalls + [last]
+      and last.key == key
+      and last.time == now - @gun
   }
 
   @race.strike(key, now - @gun)

@@ -108,6 +108,39 @@ pub proof fn elbows_are_opaque(
   nearest_is_square_on(line.x, line.y, miss_x, miss_y, cross(line, eye.to(rival)), far)
 }
 
+// No other rival gives cover. One who does is within 12 of a point strictly between the eye and the
+// target, which is `near / far` of the way along.
+pub proof fn cover_ends_at_the_elbows(rival: Point, eye: Point, target: Point) {
+  spec (x, y) = (target.x - eye.x, target.y - eye.y)
+  spec near = x * (rival.x - eye.x) + y * (rival.y - eye.y)
+  spec far = x * x + y * y
+  spec miss_x = (rival.x - eye.x) * far - x * near
+  spec miss_y = (rival.y - eye.y) * far - y * near
+
+  require blocks(rival, eye, target)
+
+  claim 0 < near < far
+  claim miss_x * miss_x + miss_y * miss_y <= 12 * 12 * far * far
+
+  square_on_is_in_reach(x, y, miss_x, miss_y, cross(eye.to(target), eye.to(rival)), far)
+}
+
+// The miss is square on to the line, so its length is the line's times `aside`.
+proof fn square_on_is_in_reach(x: Int, y: Int, miss_x: Int, miss_y: Int, aside: Int, far: Int) {
+  require miss_x == -y * aside, miss_y == x * aside, far == x * x + y * y
+  require far > 0, aside * aside <= 144 * far
+  claim miss_x * miss_x + miss_y * miss_y <= 144 * far * far
+
+  prove miss_x * miss_x + miss_y * miss_y == aside * aside * far
+
+  scale_up(aside * aside, far)
+}
+
+proof fn scale_up(aside: Int, scale: Int) {
+  require scale > 0, aside <= 144 * scale
+  claim aside * scale <= 144 * scale * scale
+}
+
 // No point of a line is nearer than the one that's square on, which is the one that `blocks` takes.
 proof fn nearest_is_square_on(x: Int, y: Int, miss_x: Int, miss_y: Int, aside: Int, scale: Int) {
   require scale > 0 and aside * scale == x * miss_y - y * miss_x
