@@ -5,11 +5,20 @@
   nine keystrokes.
 - **Can a wrong key count as running?** The spec makes each keystroke a footfall, so it can. Hitting
   two keys with one finger in front of a judge earns a warning.
+- **Should wrong keys set the rhythm?** They do, and cost nothing. Striking two wrong keys together
+  with each right one makes the rhythm so quick that no sprint is a burst. The alternative is to take
+  the rhythm from right keys alone.
+- **Is there a top speed?** There's none. A macro, or a paste that the terminal doesn't mark, is a
+  steady rhythm and wins at once. The alternative is a shortest legal gap, which rule 4 now forbids.
+- **May a race be paused?** Ctrl-Z stops the clock and the rivals until the game is resumed, so it's a
+  free rest. The alternative is to count that time, or to treat it as giving up.
 - **What about a laggy connection?** A terminal doesn't say when a key was struck, so keys are timed
   as they arrive. Keys that a network holds up and delivers together look like a burst.
 - **When does pausing become a new rhythm?** Rule 4 doesn't say. Once most of the recent gaps are long,
   they're the rhythm, and going back to the old pace is a burst. That takes five slow keys in nine, or
-  as few as three at the start of a race, where the wait after the gun counts as one.
+  as few as three at the start of a race, where the wait after the gun counts as one. So the same
+  keys can be clean after a prompt start, and warned after a late one. The alternative is to leave
+  that wait out of the rhythm.
 
 ## Rules that must always hold
 1. Only the right character moves me forward, and it always moves me exactly one step.
