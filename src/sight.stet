@@ -130,15 +130,6 @@ proof fn square_on_is_in_reach(x: Int, y: Int, miss_x: Int, miss_y: Int, aside: 
   require miss_x == -y * aside, miss_y == x * aside, far == x * x + y * y
   require far > 0, aside * aside <= 144 * far
   claim miss_x * miss_x + miss_y * miss_y <= 144 * far * far
-
-  prove miss_x * miss_x + miss_y * miss_y == aside * aside * far
-
-  scale_up(aside * aside, far)
-}
-
-proof fn scale_up(aside: Int, scale: Int) {
-  require scale > 0, aside <= 144 * scale
-  claim aside * scale <= 144 * scale * scale
 }
 
 // No point of a line is nearer than the one that's square on, which is the one that `blocks` takes.

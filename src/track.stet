@@ -71,6 +71,7 @@ pub proof fn steps_go_round(lane: Lane, steps_left: Size) {
   claim is_in_lane(spot(lane, steps_left), lane)
   claim is_step(spot(lane, steps_left + 1), spot(lane, steps_left))
 
+  // One step back is the next spot in the table, which wraps round between laps.
   prove (steps_left + 1) % lap_steps == (steps_left % lap_steps + 1) % lap_steps
 }
 
