@@ -292,6 +292,18 @@ test "the arrows reach every word of a long report" {
   }
 }
 
+test "a narrow window has room for a long word and its verdict" {
+  race = typist.ragged_race(passages.all[4].text, 5, 4)
+  var player = watching(race, final_pause)
+  player.session.resize((44, 12))
+  first = report.temptations(race)[0]
+  row = "Ornithologists {first.keys} {first.worst.verdict().first_bytes(10)}"
+  expect player.screen_words().contains(row)
+
+  player.session.resize((44, 24))
+  expect player.screen_words().contains(row) and player.screen_words().contains("7th You")
+}
+
 // From the smallest window that the race screen is tested in.
 type Columns = Int where 44 <= it <= 100
 type Rows = Int where 12 <= it <= 30
