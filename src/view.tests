@@ -308,7 +308,7 @@ test "a narrow window has room for a long word and its verdict" {
 type Columns = Int where 44 <= it <= 100
 type Rows = Int where 12 <= it <= 30
 
-test "the report shows each of its words in any window" (
+test "the report shows each of its words and verdicts in any window" (
   size: (Columns, Rows),
   shows_photo: Bool,
   seed: u16,
@@ -319,7 +319,11 @@ test "the report shows each of its words in any window" (
   player.session.resize(size)
   if shows_photo { player.press("\t") }
   for line in report.temptations(race) {
-    expect player.screen_words().contains("│ {line.word.spelling(race.passage)} ")
+    // The longest verdict takes a window of 50 columns. Its start is enough to tell what it is.
+    verdict = line.worst.verdict()
+    shown = if size.0 >= 50 { verdict[..] } else { verdict.first_bytes(10) }
+    expect player.screen_words()
+      .contains("│ {line.word.spelling(race.passage)} {line.keys} {shown}")
     player.press("\x1b[B")
   }
 }
