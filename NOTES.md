@@ -42,8 +42,8 @@
 - Rivals aren't judged, and don't get in each other's way. They leave the track as they finish.
 - A rushed space or punctuation mark is reported with the word before it, and a rushed wrong key with
   the word that was due. A word that two judges warn is listed once for each.
-- In a short window, the report cuts the passage to keep the results and the words. In a narrow one,
-  Tab makes room for the verdicts.
+- In a short window, the report cuts the passage to keep the results and the words. In one of under
+  72 columns, the results take the passage's place, to make room for the verdicts.
 - After a finish or a disqualification, the rivals' pace becomes 95% of the player's, within 5 to 300.
   A finish also moves on to the next passage. Giving up changes neither. Once the race is over, Esc
   goes to the lobby, and the result stands.

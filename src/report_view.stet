@@ -14,8 +14,11 @@ const word_columns = [
   ui.TableColumn { title: "Verdict", width: :fill },
 ]
 
-// Seven walkers and a border. In a short window, the passage gives way to these and the words.
+// Seven walkers and a border. In a short window, what's above the words gives way to this many.
 const results_rows = 9
+
+// With fewer, the results would crowd out the verdicts, so they take the passage's place.
+const side_by_side_columns = 70
 
 // No letter does anything here, since a disqualified typist may not have looked up yet.
 pub fn show(edit heat: Heat) {
@@ -28,13 +31,14 @@ pub fn show(edit heat: Heat) {
       heat.selected_word = word_list(race, found, heat.selected_word, :fixed(7))
     } else {
       headline(race)
-      ui.with_size((_, rows) => {
+      ui.with_size((columns, rows) => {
+        is_wide = columns >= side_by_side_columns
         ui.column(height: :at_most(max(rows - results_rows, 0)), () => {
-          passage_view.marked(race, found, selected?.word)
+          if is_wide { passage_view.marked(race, found, selected?.word) } else { results(race) }
         })
 
         ui.row(height: :fill, () => {
-          results(race)
+          if is_wide { results(race) }
           heat.selected_word = word_list(race, found, heat.selected_word, :fill)
         })
       })
