@@ -242,6 +242,56 @@ fn watching(race: Race, since: Duration) -> Player {
   player
 }
 
+// The Last Bus against the slowest rivals. The first key comes `wait` after the gun, the next have
+// the `opening` gaps, and the rest are on the beat.
+fn last_bus(wait: Duration, opening: [Duration], beat: Duration, first_key: Char = 'A') -> Race {
+  var race = Race.new(passages.all[1].text, 5)
+  race.strike(first_key, wait)
+  for gap in opening { typist.step(edit race, gap) }
+  while race.status() == :walking { typist.step(edit race, beat) }
+  race
+}
+
+fn report_words(race: Race) -> Text {
+  var player = watching(race, final_pause)
+  player.screen_words()
+}
+
+// The seventh key is the only burst, and the report's only line.
+fn expect_warned_at_seventh_key(race: Race) {
+  expect race.footfalls[6].stride.is_burst() and report.temptations(race).size == 1
+  screen = report_words(race)
+  expect screen.contains(" 1 rushed key 1 warning")
+  expect screen.contains("│ punctual 1 WARNED by judge 5")
+}
+
+test "a late start costs time, but earns no warning" {
+  (wait, headline) = each(
+    (100ms, "YOU WON in 0:19.3 116 wpm"),
+    (1s, "YOU WON in 0:20.2 111 wpm"),
+    (30s, "YOU WON in 0:49.2 46 wpm"),
+    (400s, "You finished 2nd in 6:59.2 5 wpm"),
+  )
+  expect report_words(last_bus(wait, [400ms, 400ms], 100ms))
+    .contains("{headline} 0 wrong keys 0 rushed keys 0 warnings")
+}
+
+test "the sixth key can't be a burst" {
+  race = last_bus(200ms, [200ms, 200ms, 200ms, 200ms, 50ms], 200ms)
+  expect report_words(race).contains(" 0 rushed keys")
+}
+
+test "the seventh key can be a burst, even if the first was wrong" {
+  (first_key, wrong_keys) = each((Char('A'), " 0 wrong keys"), (Char('#'), " 1 wrong key"))
+  race = last_bus(200ms, [200ms, 200ms, 200ms, 200ms, 200ms, 50ms], 200ms, first_key)
+  expect_warned_at_seventh_key(race)
+  expect report_words(race).contains(wrong_keys)
+}
+
+test "three slow gaps at the start are the rhythm, after any wait" {
+  expect_warned_at_seventh_key(last_bus(each(100ms, 1s), [400ms; 3], 100ms))
+}
+
 table Tempo | gap: Duration {
   rushed    | 50ms
   steady    | 200ms
