@@ -164,6 +164,18 @@ pub fn Race.strike(edit self, key: Char, time: Duration) {
   }
 }
 
+// If two races have the same gaps between their keys, the same keys are bursts, however much later
+// one of them began.
+pub proof fn the_wait_changes_no_burst(prompt: Race, late: Race, delay: Duration) {
+  spec keys = min(prompt.footfalls.size, late.footfalls.size)
+
+  require every i in 0..keys { late.footfalls[i].time == prompt.footfalls[i].time + delay }
+
+  claim every i in 0..keys {
+    late.footfalls[i].stride.is_burst() == prompt.footfalls[i].stride.is_burst()
+  }
+}
+
 // A walker whose keys are from one to two beats apart never runs, and is never warned. They may
 // pause for any time, twice in every nine keys, and a long wait after the gun is one such pause.
 pub proof fn steady_races_are_clean(race: Race, beat: Duration) {

@@ -298,6 +298,12 @@ table Tempo | gap: Duration {
   halting   | 1s
 }
 
+fn strike_all(edit race: Race, keys: [(Tempo, Bool)]) {
+  for (tempo, is_right) in keys {
+    race.strike(if is_right { race.passage[race.steps] } else { '#' }, race.last_time() + tempo.gap)
+  }
+}
+
 test "every burst and warning is in the news for two seconds, and no longer" (
   start: u8,
   keys: [(Tempo, Bool); 10],
@@ -306,9 +312,7 @@ test "every burst and warning is in the news for two seconds, and no longer" (
 ) {
   var race = typist.one_lap(pace)
   typist.walk_to(edit race, Int(start) / 2)
-  for (tempo, is_right) in keys {
-    race.strike(if is_right { race.passage[race.steps] } else { '#' }, race.last_time() + tempo.gap)
-  }
+  strike_all(edit race, keys)
 
   wait = 10ms * Int(since)
   var player = watching(race, wait)
@@ -321,6 +325,20 @@ test "every burst and warning is in the news for two seconds, and no longer" (
   } else {
     expect not screen.contains("WARNED")
   }
+}
+
+// The figure and the chart under the track.
+fn shown_rhythm(wait: Duration, keys: [(Tempo, Bool)]) -> List<List<Char>> {
+  var race = typist.lonely_lap()
+  typist.step(edit race, wait)
+  strike_all(edit race, keys)
+  var player = watching(race, 0s)
+  player.screen().lines()[17..20].map(line => copy line.pad_end(27).char_list()[..27])
+}
+
+test "the wait after the gun doesn't show in the rhythm" (wait: u16, keys: [(Tempo, Bool); 12]) {
+  shown = shown_rhythm(1ms * Int(wait), keys)
+  expect shown == shown_rhythm(200ms, keys) and shown[2].has('█')
 }
 
 test "the arrows reach every word of a long report" {
