@@ -63,9 +63,9 @@ pub spec fn gap_before(footfalls: [Footfall], index: Int) -> Duration {
   (footfalls.get(index)?.time else 0s) - (footfalls.get(index - 1)?.time else 0s)
 }
 
-// The gaps before each of the nine footfalls that lead up to this one.
+// The last nine gaps between the footfalls that lead up to this one.
 pub spec fn gaps_before(footfalls: [Footfall], index: Int) -> [Duration] {
-  range_list(max(index - 9, 0), index).map(earlier => gap_before(footfalls, earlier))
+  range_list(max(index - 9, 1), index).map(earlier => gap_before(footfalls, earlier))
 }
 
 pub fn Race.new(passage: Str, pace: Pace) -> Race {
@@ -111,10 +111,12 @@ pub fn is_seen_running(field: Field, footfall: Footfall, judge: Judge) -> Bool {
   footfall.stride.is_burst() and judge.sight_of(field.scene(footfall.at, footfall.time)) == :clear
 }
 
+// The first footfall's gap is the wait after the gun, which is no part of the rhythm.
 fn Race.recent_gaps(self) -> List<Duration> {
   claim result == gaps_before(@footfalls, @footfalls.size)
 
-  @footfalls.last_items(rhythm.window).map(footfall => footfall.stride.gap)
+  if @footfalls.is_empty() { return [] }
+  @footfalls[1..].last_items(rhythm.window).map(footfall => footfall.stride.gap)
 }
 
 // Records a keystroke and has it judged. A wrong key is a footfall too, but on the spot.
@@ -166,18 +168,28 @@ pub fn Race.strike(edit self, key: Char, time: Duration) {
 
 // If two races have the same gaps between their keys, the same keys are bursts, however much later
 // one of them began.
-pub proof fn the_wait_changes_no_burst(prompt: Race, late: Race, delay: Duration) {
+pub proof fn the_wait_changes_no_burst(prompt: Race, late: Race) {
   spec keys = min(prompt.footfalls.size, late.footfalls.size)
 
-  require every i in 0..keys { late.footfalls[i].time == prompt.footfalls[i].time + delay }
+  require every i in 1..keys {
+    gap_before(late.footfalls, i) == gap_before(prompt.footfalls, i)
+  }
 
   claim every i in 0..keys {
     late.footfalls[i].stride.is_burst() == prompt.footfalls[i].stride.is_burst()
+  } by {
+    same_gaps(prompt.footfalls, late.footfalls, i)
   }
 }
 
+proof fn same_gaps(prompt: [Footfall], late: [Footfall], index: Int) {
+  require 0 <= index <= min(prompt.size, late.size)
+  require every i in 1..index { gap_before(late, i) == gap_before(prompt, i) }
+  claim gaps_before(late, index) == gaps_before(prompt, index)
+}
+
 // A walker whose keys are from one to two beats apart never runs, and is never warned. They may
-// pause for any time, twice in every nine keys, and a long wait after the gun is one such pause.
+// start as late as they like, and pause for any time, twice in every nine gaps.
 pub proof fn steady_races_are_clean(race: Race, beat: Duration) {
   require every i in 1..race.footfalls.size {
     gap_before(race.footfalls, i) >= beat
@@ -188,11 +200,11 @@ pub proof fn steady_races_are_clean(race: Race, beat: Duration) {
   claim race.warnings.is_empty() and race.status() != :disqualified
 }
 
-// The same from the keys' times alone, for a walker who starts when they like and pauses once.
-pub proof fn a_pause_is_legal(race: Race, beat: Duration, pause: Int) {
+// The same from the keys' times alone, for a walker who starts when they like and pauses twice.
+pub proof fn two_pauses_are_legal(race: Race, beat: Duration, a: Int, b: Int) {
   require every i in 1..race.footfalls.size {
     race.footfalls[i].time - race.footfalls[i - 1].time >= beat
-      and (i == pause or race.footfalls[i].time - race.footfalls[i - 1].time <= beat * 2)
+      and (i == a or i == b or race.footfalls[i].time - race.footfalls[i - 1].time <= beat * 2)
   }
 
   claim every footfall in race.footfalls { not footfall.stride.is_burst() }
@@ -201,11 +213,10 @@ pub proof fn a_pause_is_legal(race: Race, beat: Duration, pause: Int) {
   prove every i in 1..race.footfalls.size {
     gaps_before(race.footfalls, i).count(gap => gap > beat * 2) <= 2
   } by {
-    first = max(i - 9, 0)
-    count_two(gaps_before(race.footfalls, i), beat * 2, -first, pause - first)
+    first = max(i - 9, 1)
+    count_two(gaps_before(race.footfalls, i), beat * 2, a - first, b - first)
   }
 
-  // The start and the pause are the only two long gaps.
   steady_races_are_clean(race, beat)
 }
 

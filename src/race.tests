@@ -41,10 +41,12 @@ test "stopping to think in front of a judge is legal" {
   expect race.warnings.is_empty()
 }
 
-test "a late start and a pause are legal, even as the rhythm is being set" {
+test "a late start and two pauses are legal, even as the rhythm is being set" {
   var race = lonely_lap()
   step(edit race, each(0s, 1h))
   walk_to(edit race, each(1..12))
+  step(edit race, 1h)
+  walk_to(edit race, race.steps + each(0..3))
   step(edit race, 1h)
   walk_to(edit race, 168)
   expect race.footfalls.all(footfall => not footfall.stride.is_burst())
@@ -118,15 +120,16 @@ test "a third warning on the last key disqualifies" {
 }
 
 // The rules in their plainest form: it shares only the stadium's geometry with the code.
-test "a ragged typist is judged as the rules say" (seed: u16, pace: Pace) {
+test "a ragged typist is judged as the rules say" (seed: u16, pace: Pace, wait: u16) {
   var race = one_lap(pace), rng = random.new(seed)
   var gaps = List<Int>(), steps = 0, warned = List<Judge>()
+  var time = 1ms * Int(wait)
   while warned.size < 3 and steps < 168 {
     gap = if rng.chance(0.04) { rng.below(120) } else { rng.between(120, 280) }
     recent = gaps.last_items(9)
     is_burst = recent.size >= 5 and recent.count(other => other > 2 * gap) * 2 > recent.size
-    gaps.push(gap)
-    time = 1ms * gaps.sum()
+    if not race.footfalls.is_empty() { gaps.push(gap) }
+    time += 1ms * gap
     walker = track.spot(:outer, 168 - steps)
     for judge in Judge.all {
       sight = judge.viewpoint().look_at(walker, race.field.positions(time))
