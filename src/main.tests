@@ -130,3 +130,26 @@ test "Ctrl-Z waits for the frames on their way, and none lands in the shell" (sl
   after_leaving = Stdout.out.utf8_lossy().split_text("\x1b[?1049l").list()
   expect after_leaving[1..].map(output => output.cut_text("\x1b[?1049h").0) == ["", ""]
 }
+
+// Like `run_on_screen`, but each pass of the view takes this long, as it does in a large window.
+// The simulator can't hold up just one core, so test/large_window.stet tries a real one.
+fn run_slowly(edit app: App, pass_time: Duration) -> ui.Ending {
+  terminal.full_screen(time_to_stop, screen => with ScreenIo = screen.io() {
+    painter.run(edit app, (edit draft, edit provider) => with ui.View = edit provider {
+      _ = tasks.sleep(pass_time)
+      view.show(edit draft)
+    })
+  }).0
+}
+
+test "a steady typist walks cleanly in a very large window" {
+  run_as_written()
+  sim.set_max_delay(0ms)
+  text = passages.all[0].text
+  var app = App { pace: 5, heat: Heat { race: Race.new(text, 5), gun: 0s } }
+  for at, key in text.bytes { Stdin.after(100ms + 15ms * at, [key]) }
+  Stdin.after(2m, "\x03")
+  _ = run_slowly(edit app, 6ms)
+  screen = last_screen().text()
+  expect screen.contains("YOU WON in 0:02.5") and screen.contains(" 0 rushed keys")
+}
