@@ -99,20 +99,32 @@ fn final_screen(take app: App) -> Text {
   session.render((edit provider) => with ui.View = edit provider { view.show(edit shown) }).text()
 }
 
+const short_passage = "Go on, then."
+
+// Has the short passage's keys arrive after the gun, and returns the race that they should make.
+fn send_race(gun: Duration, gaps: [u8; 12]) -> Race {
+  var race = Race.new(short_passage, 45)
+  for gap in gaps {
+    key = race.passage[race.steps]
+    typist.step(edit race, 2ms * Int(gap))
+    Stdin.after(gun + race.last_time(), "{key}")
+  }
+
+  race
+}
+
+fn short_heat(gun: Duration) -> App {
+  App { pace: 45, heat: Heat { race: Race.new(short_passage, 45), gun } }
+}
+
 test "keys are timed as they arrive, and the screen catches up, however slow the terminal is" (
   slowness: Slowness,
   gaps: [u8; 12],
 ) {
   run_as_written()
   sim.set_max_delay(0ms)
-  var race = Race.new("Go on, then.", 45)
-  var app = App { pace: 45, heat: Heat { race, gun: 0s } }
-  for gap in gaps {
-    key = race.passage[race.steps]
-    typist.step(edit race, 2ms * Int(gap))
-    Stdin.after(race.last_time(), "{key}")
-  }
-
+  race = send_race(0s, gaps)
+  var app = short_heat(0s)
   Stdin.after(2m, "\x03")
   with Stdout = slowness.terminal() { _ = run_on_screen(edit app) }
   expect app.heat?.race == race
@@ -152,4 +164,19 @@ test "a steady typist walks cleanly in a very large window" {
   _ = run_slowly(edit app, 6ms)
   screen = last_screen().text()
   expect screen.contains("YOU WON in 0:02.5") and screen.contains(" 0 rushed keys")
+}
+
+test "keys are timed as they arrive, however long a frame takes to work out" (
+  pass_ms: u8,
+  gaps: [u8; 12],
+) {
+  run_as_written()
+  sim.set_max_delay(0ms)
+  Stdin.after(99ms, "G")  // A false start stays one, even if the game gets to it after the gun.
+  race = send_race(100ms, gaps)
+  var app = short_heat(100ms)
+  Stdin.after(2m, "\x03")
+  _ = run_slowly(edit app, 1ms * Int(pass_ms))
+  expect app.heat?.race == race
+  expect last_screen().text() == final_screen(app)
 }
