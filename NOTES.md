@@ -21,7 +21,8 @@
 - Every keystroke is a footfall, so a wrong key can be a burst, and helps to set the rhythm.
 - A race has no top speed.
 - Ctrl-Z stops the clock and the rivals until the game is resumed.
-- Keys are timed as they arrive.
+- Keys are timed as they arrive, in a window of any size. If they come faster than the game can draw
+  them, the screen falls behind, and catches up.
 - Capitals and punctuation have to match. Backspace, other keys that aren't characters, and anything
   that the terminal marks as a paste aren't footfalls.
 - A keystroke is judged where the walker stood as it was struck.

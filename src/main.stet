@@ -7,7 +7,7 @@ import screen_io { ScreenIo }
 import terminal
 import extra/term_ui as ui
 import ./app { App }
-import ./painter
+import ./keyboard
 import ./rivals { Pace }
 import ./view
 
@@ -24,8 +24,8 @@ const time_to_stop = 5s
 // Takes over the terminal, runs the view until it ends, and then puts the terminal back.
 fn run_on_screen(edit app: App) -> ui.Ending {
   (ending, received) = terminal.full_screen(time_to_stop, screen => with ScreenIo = screen.io() {
-    painter.run(edit app, (edit draft, edit provider) => with ui.View = edit provider {
-      view.show(edit draft)
+    keyboard.run(edit app, (edit draft, now, edit provider) => with ui.View = edit provider {
+      view.show(edit draft, now)
     })
   })
 

@@ -95,8 +95,9 @@ fn Slowness.terminal(self) -> SlowTerminal {
 // The screen that the view gives, long after the race.
 fn final_screen(take app: App) -> Text {
   var shown = app, session = ui.Session.new((80, 24))
-  session.advance(1h)
-  session.render((edit provider) => with ui.View = edit provider { view.show(edit shown) }).text()
+  session
+    .render((edit provider) => with ui.View = edit provider { view.show(edit shown, 1h) })
+    .text()
 }
 
 const short_passage = "Go on, then."
@@ -147,9 +148,9 @@ test "Ctrl-Z waits for the frames on their way, and none lands in the shell" (sl
 // The simulator can't hold up just one core, so test/large_window.stet tries a real one.
 fn run_slowly(edit app: App, pass_time: Duration) -> ui.Ending {
   terminal.full_screen(time_to_stop, screen => with ScreenIo = screen.io() {
-    painter.run(edit app, (edit draft, edit provider) => with ui.View = edit provider {
+    keyboard.run(edit app, (edit draft, now, edit provider) => with ui.View = edit provider {
       _ = tasks.sleep(pass_time)
-      view.show(edit draft)
+      view.show(edit draft, now)
     })
   }).0
 }
@@ -179,4 +180,30 @@ test "keys are timed as they arrive, however long a frame takes to work out" (
   _ = run_slowly(edit app, 1ms * Int(pass_ms))
   expect app.heat?.race == race
   expect last_screen().text() == final_screen(app)
+}
+
+test "Ctrl-Z stops the clock until the game is resumed, in any window" {
+  run_as_written()
+  sim.set_max_delay(0ms)
+  var app = short_heat(0s)
+  Stdin.after(200ms, "G")
+  Stdin.after(300ms, "\x1a")
+  Stdin.after(900ms, "o")
+  Signals.after(1100ms, :cont)
+  Stdin.after(1500ms, " ")
+  Stdin.after(5s, "\x03")
+  _ = run_slowly(edit app, each(0ms, 40ms))
+
+  heat = app.heat else panic("the race was given up")
+  expect heat.race.footfalls.map(footfall => footfall.time) == [200ms, 300ms, 700ms]
+}
+
+test "when the input ends, the keys before that still count" {
+  run_as_written()
+  sim.set_max_delay(0ms)
+  Stdin.stays_open = false
+  race = send_race(0s, [10; 12])
+  var app = short_heat(0s)
+  expect run_slowly(edit app, 100ms) == :interrupted
+  expect app.heat?.race == race
 }

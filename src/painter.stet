@@ -1,5 +1,5 @@
-// Sends frames to the terminal from a task of its own. `ui.run` reads no keys while it waits for a
-// frame to be drawn, so a slow terminal would otherwise bunch up steady keys into bursts.
+// Sends frames to the terminal from a task of its own. `ui.run` takes no keys while it waits for a
+// frame to be drawn, so a slow terminal would otherwise hold them all up, even Ctrl-C.
 import screen_io { ScreenIo }
 import tasks
 import extra/term_ui as ui

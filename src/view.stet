@@ -11,8 +11,7 @@ import ./report_view
 const pace_step = 5
 
 // This runs again after every key or timer, so the state changes only inside a handler.
-pub fn show(edit app: App) {
-  now = ui.elapsed()
+pub fn show(edit app: App, now: Duration) {
   if edit app.heat is some(heat) {
     if heat.is_report_due(now) {
       report_view.show(edit heat)

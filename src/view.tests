@@ -21,7 +21,7 @@ fn at_the_gun(pace: Int) -> Player {
 }
 
 fn Player.frame(edit self) -> Frame {
-  @session.render((edit provider) => with ui.View = edit provider { show(edit @app) })
+  @session.render((edit provider) => with ui.View = edit provider { show(edit @app, ui.elapsed()) })
 }
 
 fn Player.screen(edit self) -> Text { @frame().text() }

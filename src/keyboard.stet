@@ -1,0 +1,101 @@
+// Times input as it arrives, and keeps the game's clock. It reads on a core of its own, since no
+// task runs while its core works out a frame, and the larger the window, the longer that takes.
+import cores
+import screen_io { ScreenIo }
+import tasks
+import extra/term_ui as ui
+import ./painter
+
+// As much as `ui.run` asks for at a time.
+const read_size = 4096
+
+// What one read of the terminal gave, and when by the game's clock.
+data Arrival { input: ScreenIo.read, time: Duration }
+
+locked port Input = Inbox { add, next, now, latest, resume_from }
+
+type Inbox {
+  changes: tasks.Notify,
+  origin: MonotonicTime,  // when the game's clock began, moved on by each Ctrl-Z
+  waiting: Deque<Arrival> = Deque(),
+  handling: Duration? = none,  // the time of the input that the game took, until it asks for more
+}
+
+fn Inbox.add(edit self, take input: ScreenIo.read) {
+  @waiting.push_back(Arrival { input, time: Clock.monotonic() - @origin })
+  @changes.wake_all()
+}
+
+fn Inbox.next(edit self) -> ScreenIo.read? {
+  arrival = @waiting.pop_front()
+  @handling = arrival?.time
+  arrival?.input
+}
+
+// The game's time never gets past input that it hasn't finished with.
+fn Inbox.now(self) -> Duration {
+  @handling else @waiting.first()?.time else (Clock.monotonic() - @origin)
+}
+
+fn Inbox.latest(self) -> Duration { @waiting.last()?.time else @now() }
+
+// Leaves out all the time that has passed since `time`.
+fn Inbox.resume_from(edit self, time: Duration) {
+  @origin = Clock.monotonic() - time
+  for index in 0..@waiting.size { @waiting[index].time = min(@waiting[index].time, time) }
+}
+
+type TimedScreen { changes: tasks.Notify }
+
+TimedScreen is ScreenIo {
+  forward size, palette, is_full_screen, hold, release, draw, write, wait_for_resize
+
+  // One arrival at a time, so that each is handled at its own moment.
+  fn read(self, _max_bytes: Size) -> ScreenIo.read {
+    if @changes.wait_for_item(() => Input.next()) is :ok(input) { input } else { :canceled }
+  }
+
+  fn suspend(self) -> ScreenIo.suspend {
+    stopped = Input.latest()
+    outcome = ScreenIo.suspend()
+    if outcome is :resumed { Input.resume_from(stopped) }
+    outcome
+  }
+}
+
+// Like `painter.run`, but it tells the view the time. While the view handles a key, that's when the
+// key arrived, however long ago.
+pub fn run<S: Copy + Owned>(
+  edit state: S,
+  view: concurrent fn(edit S, Duration, edit ui.ViewProvider),
+) -> ui.Ending {
+  changes = tasks.Notify.new()
+  (_, (last_state, ending)) = with Input = Inbox { changes, origin: Clock.monotonic() } {
+    tasks.race(
+      () => cores.each(2, core => if core == 1 { listen() }),
+      () => with ScreenIo = TimedScreen { changes } { play(state, view) },
+    )
+  }
+
+  state = last_state
+  ending
+}
+
+fn play<S: Copy + Owned>(
+  take state: S,
+  view: concurrent fn(edit S, Duration, edit ui.ViewProvider),
+) -> (S, ui.Ending) {
+  ending = painter.run(edit state, (edit draft, edit provider) => {
+    view(edit draft, Input.now(), edit provider)
+  })
+
+  (state, ending)
+}
+
+fn listen() {
+  while ScreenIo.read(read_size) is :bytes(bytes) { Input.add(:bytes(bytes)) }
+  Input.add(:closed)
+
+  // Returning would cancel the game, which may have input left to handle.
+  _ = tasks.sleep(forever)
+}
