@@ -1,21 +1,19 @@
 // Types steadily at the built program, PROGRAM, in a window so large that working out a frame takes
-// about as long as the gap between two keys.
+// longer than the gap between two keys.
 import exec
 import net
 import settings
 import tasks
-import /src/passages
 
-// This is 480 by 135 at 15 ms, with eight times the cells and the gap, so that a busy machine's
-// delays can't make a step look rushed.
-const columns = 1360
-const rows = 380
+// This is 480 by 135 at 15 ms, scaled up so that a busy machine can't make a step look rushed.
+const columns = 1600
+const rows = 450
 const gap = 120ms
 
 // Reads the program's output until it has `text`, and returns all that it read.
 fn read_until(terminal: net.Conn, text: Str) -> List<u8> {
   var output = List<u8>()
-  deadline = Clock.monotonic() + 3m
+  deadline = Clock.monotonic() + 2m
   loop {
     chunk = tasks.limit_waits(deadline - Clock.monotonic(), () => terminal.next()) catch _ { none }
     unsearched = max(output.size - text.size, 0)
@@ -47,11 +45,13 @@ fn main() {
   terminal.add("\r".bytes)
   _ = read_until(terminal, "WALK!")
 
-  (report, _) = tasks.all(
-    () => read_until(terminal, "next race"),
-    () => type_steadily(terminal, passages.all[0].text),
+  // Keys that were timed in bunches would make an earlier burst, or a rhythm that hides this one.
+  (output, _) = tasks.all(
+    () => read_until(terminal, `Ran "ground"`),
+    () => {
+      type_steadily(terminal, "Keep one foot on the ")
+      terminal.add("gr".bytes)
+    },
   )
-  if not (report.contains("YOU WON") and report.contains("You never broke stride")) {
-    panic("steady keys were called running")
-  }
+  if output.utf8_lossy().count(`Ran "`) != 1 { panic("steady keys were called running") }
 }
