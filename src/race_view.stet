@@ -15,11 +15,16 @@ pub fn show(edit heat: Heat, now: Duration) {
   _ = ui.every("frame", frame_time)
 
   // A paste isn't a key, so it takes no steps.
+  var took_key = false
   ui.intercept_keys(event => {
     :key(:char(key), :plain) = event else return false
     heat.strike(key, now)
+    took_key = true
     true
   })
+
+  // The view runs again after a key, and only that pass is shown.
+  if took_key { return }
 
   race = heat.race
   time = heat.time(now)
