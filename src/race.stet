@@ -177,15 +177,7 @@ pub proof fn the_wait_changes_no_burst(prompt: Race, late: Race) {
 
   claim every i in 0..keys {
     late.footfalls[i].stride.is_burst() == prompt.footfalls[i].stride.is_burst()
-  } by {
-    same_gaps(prompt.footfalls, late.footfalls, i)
   }
-}
-
-proof fn same_gaps(prompt: [Footfall], late: [Footfall], index: Int) {
-  require 0 <= index <= min(prompt.size, late.size)
-  require every i in 1..index { gap_before(late, i) == gap_before(prompt, i) }
-  claim gaps_before(late, index) == gaps_before(prompt, index)
 }
 
 // A walker whose keys are from one to two beats apart never runs, and is never warned. They may
