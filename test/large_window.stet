@@ -54,4 +54,5 @@ fn main() {
     },
   )
   if output.utf8_lossy().count(`Ran "`) != 1 { panic("steady keys were called running") }
+  _ = take child
 }
