@@ -1,6 +1,8 @@
 # Notes
 
 ## Rules that must always hold
+Each holds in all three leagues.
+
 1. Only the right character moves me forward, and it always moves me exactly one step.
 2. I'm warned only for a recorded burst, and only by a judge who had a clear line of sight to it.
 3. I'm disqualified when three different judges have warned me, and never otherwise.
@@ -10,10 +12,19 @@
 6. Once I've finished or been disqualified, no key changes my result.
 7. The report names every word in which I broke stride, and no other.
 8. How long I wait after the gun never changes which of my keys are bursts.
+9. A key that's legal in one league is legal in every easier one.
+10. Every record is a finish that I really made, on that passage and in that league. It's only ever
+    replaced by a faster one, even if a game is killed while saving.
+11. Two games that share a book never lose each other's records or counts.
+12. A file that the game can't read as a book is never changed.
 
 ## Other rules
 - The gun goes three seconds after Enter, and keys before it are ignored.
-- "Much faster" is more than twice as fast as the median of the last nine gaps between keystrokes.
+- "Much faster" is more than four times as fast in Club, three times in County and twice in Olympic,
+  as the median of the last nine gaps between keystrokes. Nothing else in the judging differs.
+- On the race's chart, a key on the beat fills one row, and the league's fastest legal key fills two.
+- After a finish in Club or County, the report says what the next league's judges would have made of
+  the same keys against the same rivals.
 - The wait after the gun isn't one of those gaps. It counts in the time, the words a minute and the
   place, and the rivals leave at the gun.
 - The rhythm takes five gaps to set, so the first six keystrokes can't be bursts. A sprint that's kept
@@ -38,4 +49,16 @@
   goes to the lobby, and the result stands.
 - A terminal that's slow to take the screen doesn't change when a key counts. If it falls far behind,
   frames are skipped until it catches up.
-- Nothing is saved between runs.
+- The report and the book show hundredths of a second, cut and not rounded, and records are compared
+  by those. A tie leaves the old record. The race's own clock shows tenths.
+- A finish sets no record if I pressed Ctrl-Z between the gun and my last key, if more than one
+  keystroke in ten was wrong, or if the report shows over 300 words a minute. The report gives every
+  reason that applies. Ctrl-Z counts even where the game can't be suspended.
+- A record belongs to the passage's exact text, so a passage that's reworded starts with none.
+- A word counts once for each finish or disqualification in which it tempted me, in lower case.
+- The book is saved as a race ends, with the league, passage and pace that the lobby will offer next.
+  Giving up, or changing my choice in the lobby, saves nothing.
+- A game reads the book when it starts and when a race ends, and sees another game's results then.
+- A result that can't be saved isn't kept for later, and the next race tries the file again. If the
+  book can't even be read, the report makes no comparison with a record.
+- A book that has been edited by hand counts as damaged. The folder for `--book` has to exist.
