@@ -36,7 +36,10 @@ pub fn App.change_passage(edit self, change: Int) {
 }
 
 pub fn App.start(edit self, now: Duration) {
-  @heat = Heat { race: Race.new(passages.all[@passage].text, @pace), gun: now + countdown }
+  @heat = Heat {
+    race: Race.new(passages.all[@passage].text, @pace, :olympic),
+    gun: now + countdown,
+  }
 }
 
 // Goes back to the lobby. Rivals give cover only if they're near, so after a race that ran to its
@@ -57,6 +60,7 @@ pub fn Heat.strike(edit self, key: Char, now: Duration) {
   claim @gun == old @gun
     and @race.passage == (old @race).passage
     and @race.field == (old @race).field
+    and @race.league == (old @race).league
 
   // Each key is one footfall, timed from the gun.
   claim if now < @gun or (old @race).status() != :walking {

@@ -104,7 +104,7 @@ const short_passage = "Go on, then."
 
 // Has the short passage's keys arrive after the gun, and returns the race that they should make.
 fn send_race(gun: Duration, gaps: [u8; 12]) -> Race {
-  var race = Race.new(short_passage, 45)
+  var race = Race.new(short_passage, 45, :olympic)
   for gap in gaps {
     key = race.passage[race.steps]
     typist.step(edit race, 2ms * Int(gap))
@@ -115,7 +115,7 @@ fn send_race(gun: Duration, gaps: [u8; 12]) -> Race {
 }
 
 fn short_heat(gun: Duration) -> App {
-  App { pace: 45, heat: Heat { race: Race.new(short_passage, 45), gun } }
+  App { pace: 45, heat: Heat { race: Race.new(short_passage, 45, :olympic), gun } }
 }
 
 test "keys are timed as they arrive, and the screen catches up, however slow the terminal is" (
@@ -159,7 +159,7 @@ test "a steady typist walks cleanly in a very large window" {
   run_as_written()
   sim.set_max_delay(0ms)
   text = passages.all[0].text
-  var app = App { pace: 5, heat: Heat { race: Race.new(text, 5), gun: 0s } }
+  var app = App { pace: 5, heat: Heat { race: Race.new(text, 5, :olympic), gun: 0s } }
   for at, key in text.bytes { Stdin.after(100ms + 15ms * at, [key]) }
   Stdin.after(2m, "\x03")
   _ = run_slowly(edit app, 6ms)

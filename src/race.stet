@@ -1,4 +1,5 @@
 // One race and its rules. There's no clock here: the caller gives each time, counted from the gun.
+import ./league { League }
 import ./rhythm { Stride }
 import ./rivals { Field, Pace }
 import ./sight
@@ -17,6 +18,7 @@ pub const warnings_to_disqualify = 3
 pub type Race {
   pub readonly passage: List<Char>,
   pub readonly field: Field,
+  pub readonly league: League,
   pub readonly steps: Size = 0,
   pub readonly footfalls: List<Footfall> = [],
   pub readonly warnings: List<Warning> = [],
@@ -54,8 +56,9 @@ pub type Race {
   // Each footfall is timed from the one before, and is a burst just when it outruns the last nine.
   claim every i, footfall in @footfalls {
     footfall.stride.gap == gap_before(@footfalls, i)
+      and footfall.stride.league == @league
       and footfall.stride.is_burst()
-        == rhythm.outruns(footfall.stride.gap, gaps_before(@footfalls, i))
+        == rhythm.outruns(footfall.stride.gap, gaps_before(@footfalls, i), @league)
   }
 
 // The time from the footfall before this one, or from the gun.
@@ -68,12 +71,12 @@ pub spec fn gaps_before(footfalls: [Footfall], index: Int) -> [Duration] {
   range_list(max(index - 9, 1), index).map(earlier => gap_before(footfalls, earlier))
 }
 
-pub fn Race.new(passage: Str, pace: Pace) -> Race {
+pub fn Race.new(passage: Str, pace: Pace, league: League) -> Race {
   claim result.passage == passage.char_list() and result.field.pace == pace
-  claim result.footfalls.is_empty()
+  claim result.league == league and result.footfalls.is_empty()
 
   characters = passage.char_list()
-  Race { field: Field { pace, distance: characters.size }, passage: characters }
+  Race { field: Field { pace, distance: characters.size }, passage: characters, league }
 }
 
 // A third warning on the very last key still disqualifies.
@@ -129,7 +132,7 @@ pub fn Race.strike(edit self, key: Char, time: Duration) {
   claim if not counts { identical(self, old self) }
 
   // Only the right character moves the walker, and it always does.
-  claim @passage == old @passage and @field == old @field
+  claim @passage == old @passage and @field == old @field and @league == old @league
   claim @steps == old @steps + if counts and key == @passage[old @steps] { 1 } else { 0 }
 
   // The keystroke is recorded as it happened, and no judge who sees it run lets it pass.
@@ -140,8 +143,11 @@ pub fn Race.strike(edit self, key: Char, time: Duration) {
       and footfall.time == time
       and footfall.at == old @steps
       and footfall.stride.gap == time - (old self).last_time()
-      and footfall.stride.is_burst()
-        == rhythm.outruns(footfall.stride.gap, gaps_before(old @footfalls, old @footfalls.size))
+      and footfall.stride.is_burst() == rhythm.outruns(
+        footfall.stride.gap,
+        gaps_before(old @footfalls, old @footfalls.size),
+        @league,
+      )
       and every judge in Judge.all {
         if is_seen_running(@field, footfall, judge) {
           any warning in @warnings { warning.judge == judge }
@@ -154,7 +160,7 @@ pub fn Race.strike(edit self, key: Char, time: Duration) {
 
   if time < 0s or @status() != :walking { return }
 
-  stride = rhythm.measure(time - @last_time(), @recent_gaps())
+  stride = rhythm.measure(time - @last_time(), @recent_gaps(), @league)
   footfall = Footfall { key, time, at: @steps, stride }
   @footfalls.push(footfall)
   if key == @passage[@steps] { @steps += 1 }
@@ -166,17 +172,34 @@ pub fn Race.strike(edit self, key: Char, time: Duration) {
   }
 }
 
-// If two races have the same gaps between their keys, the same keys are bursts, however much later
-// one of them began.
+// If two races in a league have the same gaps between their keys, the same keys are bursts, however
+// much later one of them began.
 pub proof fn the_wait_changes_no_burst(prompt: Race, late: Race) {
   spec keys = min(prompt.footfalls.size, late.footfalls.size)
 
+  require late.league == prompt.league
   require every i in 1..keys {
     gap_before(late.footfalls, i) == gap_before(prompt.footfalls, i)
   }
 
   claim every i in 0..keys {
     late.footfalls[i].stride.is_burst() == prompt.footfalls[i].stride.is_burst()
+  }
+}
+
+// If two races have the same gaps between their keys, a key that's legal in the stricter league is
+// legal in the easier.
+pub proof fn easier_leagues_allow_more(strict: Race, easy: Race) {
+  spec keys = min(strict.footfalls.size, easy.footfalls.size)
+
+  require easy.league == :club or strict.league == :olympic or easy.league == strict.league
+  require every i in 1..keys {
+    gap_before(easy.footfalls, i) == gap_before(strict.footfalls, i)
+      and gap_before(easy.footfalls, i) >= 0s
+  }
+
+  claim every i in 0..keys {
+    if not strict.footfalls[i].stride.is_burst() { not easy.footfalls[i].stride.is_burst() }
   }
 }
 

@@ -1,8 +1,8 @@
 import random
-import ./typist { burst_at, lonely_lap, one_lap, step, walk_to }
+import ./typist { burst_at, lonely_lap, one_lap, step, three_quick_keys, walk_to }
 
 test "only the right character moves the walker" {
-  var race = Race.new("Go on", 60)
+  var race = Race.new("Go on", 60, :olympic)
   for i, key in "gGxo  ".char_list() { race.strike(key, 1s * i) }
   expect race.steps == 3
   expect race.footfalls.map(footfall => footfall.at) == [0, 0, 1, 1, 2, 3]
@@ -15,13 +15,13 @@ test "keys before the gun don't count" {
 }
 
 test "an empty passage is over before it starts" {
-  var race = Race.new("", 60)
+  var race = Race.new("", 60, :olympic)
   race.strike('a', 1s)
   expect race.status() == :finished and race.footfalls.is_empty()
 }
 
 test "a steady walker finishes clean at any speed" {
-  var race = lonely_lap()
+  var race = lonely_lap(each(League.all))
   gap = each(20ms, 200ms, 1h)
   while race.status() == :walking { step(edit race, gap) }
   expect race.status() == :finished and race.warnings.is_empty()
@@ -42,7 +42,7 @@ test "stopping to think in front of a judge is legal" {
 }
 
 test "a late start and two pauses are legal, even as the rhythm is being set" {
-  var race = lonely_lap()
+  var race = lonely_lap(each(League.all))
   step(edit race, each(0s, 1h))
   walk_to(edit race, each(1..12))
   step(edit race, 1h)
@@ -119,15 +119,23 @@ test "a third warning on the last key disqualifies" {
   expect race.steps == 168 and race.status() == :disqualified
 }
 
+test "the same keys are clean in Club, warned in County and disqualified in Olympic" {
+  judges = League.all.map(
+    league => three_quick_keys(league).race().warnings.map(warning => warning.judge.number)
+  )
+  expect judges == [[], [1], [1, 2, 3]]
+}
+
 // The rules in their plainest form: it shares only the stadium's geometry with the code.
 test "a ragged typist is judged as the rules say" (seed: u16, pace: Pace, wait: u16) {
-  var race = one_lap(pace), rng = random.new(seed)
+  (league, limit) = each((League.club, 4), (:county, 3), (:olympic, 2))
+  var race = one_lap(pace, league), rng = random.new(seed)
   var gaps = List<Int>(), steps = 0, warned = List<Judge>()
   var time = 1ms * Int(wait)
   while warned.size < 3 and steps < 168 {
     gap = if rng.chance(0.04) { rng.below(120) } else { rng.between(120, 280) }
     recent = gaps.last_items(9)
-    is_burst = recent.size >= 5 and recent.count(other => other > 2 * gap) * 2 > recent.size
+    is_burst = recent.size >= 5 and recent.count(other => other > limit * gap) * 2 > recent.size
     if not race.footfalls.is_empty() { gaps.push(gap) }
     time += 1ms * gap
     walker = track.spot(:outer, 168 - steps)

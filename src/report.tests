@@ -1,3 +1,4 @@
+import ./league { League }
 import ./passages
 import ./rivals { Pace }
 import ./typist { burst_at, lonely_lap, one_lap, ragged_race, step, walk_to }
@@ -33,7 +34,7 @@ test "a word that runs into a judge's view is reported by its warning" {
 }
 
 test "a word that two judges warn shows both warnings" {
-  var race = Race.new("a".repeat(168), 5)
+  var race = Race.new("a".repeat(168), 5, :olympic)
   burst_at(edit race, [144, 152])
   expect temptations(race).map(found => found.worst.exposure)
     == [:in_sight(:home_straight), :in_sight(:finish_line)]
@@ -120,8 +121,9 @@ fn plain_verdict(race: Race, index: Size) -> Text {
 }
 
 test "a ragged race on each real passage gets the plain report" (seed: u16, pace: Pace) {
+  league = each(League.all)
   for passage in passages.all {
-    race = ragged_race(passage.text, pace, seed)
+    race = ragged_race(passage.text, pace, seed, league)
     lines = temptations(race)
       .map(line => (line.word.spelling(race.passage), line.keys, line.worst.verdict()))
     expect lines == plain_report(passage.text, race)
@@ -130,7 +132,7 @@ test "a ragged race on each real passage gets the plain report" (seed: u16, pace
 
 test "a real word can be warned by two judges" {
   text = passages.all[3].text
-  var race = Race.new(text, 300)
+  var race = Race.new(text, 300, :olympic)
   burst_at(edit race, [11, 19])
   expect tempting_words(race) == [("gazpacho", 1, true), ("gazpacho", 1, true)]
   expect plain_report(text, race).size == 2
@@ -166,7 +168,7 @@ test "each rival who's beaten is one place gained, and a dead heat is enough" {
   (rival, place) =
     each((Rival.amara, 1), (:bruno, 2), (:chen, 3), (:dasha, 4), (:emil, 5), (:farid, 6))
   lost = each(0, 1)
-  var race = Race.new("a", each(5, 45, 300))
+  var race = Race.new("a", each(5, 45, 300), :olympic)
   race.strike('a', race.field.finish_time(rival) + 1us * lost)
 
   var names: List<Str> = ["Amara", "Bruno", "Chen", "Dasha", "Emil", "Farid"]
@@ -176,7 +178,7 @@ test "each rival who's beaten is one place gained, and a dead heat is enough" {
 }
 
 test "a dead heat goes to the player" {
-  var race = Race.new("a", 60)
+  var race = Race.new("a", 60, :olympic)
   (behind, place) = each((0us, 1), (1us, 2))
   race.strike('a', race.field.finish_time(:amara) + behind)
   expect final_place(race) == place

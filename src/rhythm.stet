@@ -1,4 +1,5 @@
 // Tells walking from running, by the gaps between keystrokes.
+import ./league { League }
 
 // How many of the latest gaps make up the recent rhythm.
 pub const window = 9
@@ -6,11 +7,11 @@ pub const window = 9
 // A rhythm takes this many gaps to establish. Until then, nothing counts as running.
 const warm_up = 5
 
-// One keystroke's timing: the gap since the one before, and the usual gap at that moment.
-pub data Stride { gap: Duration, beat: Duration? }
+// One keystroke's timing: the gap since the one before, the usual gap at that moment, and the
+// league whose limit it's held to.
+pub data Stride { gap: Duration, beat: Duration?, league: League }
 
-// A burst is a keystroke more than twice as fast as the beat.
-pub fn Stride.is_burst(self) -> Bool { @beat is some(beat) and @gap * 2 < beat }
+pub fn Stride.is_burst(self) -> Bool { @beat is some(beat) and @gap * @league.limit < beat }
 
 // The median gap. A mean would let one pause make all the ordinary keys after it look like a
 // sprint. Of two middle gaps this takes the shorter, which favors the walker.
@@ -20,23 +21,31 @@ fn beat_of(recent: [Duration]) -> Duration? {
 }
 
 // Measures a gap against the `recent` ones before it.
-pub fn measure(gap: Duration, recent: [Duration]) -> Stride {
-  claim result.gap == gap
-  claim result.is_burst() == outruns(gap, recent)
+pub fn measure(gap: Duration, recent: [Duration], league: League) -> Stride {
+  claim result.gap == gap and result.league == league
+  claim result.is_burst() == outruns(gap, recent, league)
 
-  proof splits_at_median(recent.sorted(), gap * 2)
-  Stride { gap, beat: beat_of(recent) }
+  proof splits_at_median(recent.sorted(), gap * league.limit)
+  Stride { gap, beat: beat_of(recent), league }
 }
 
-// The rule, with no median: most of the recent gaps were more than twice as long as this one.
-pub spec fn outruns(gap: Duration, recent: [Duration]) -> Bool {
-  recent.size >= 5 and recent.count(earlier => earlier > gap * 2) * 2 > recent.size
+// The rule, with no median: most of the recent gaps were more than four, three or two times as long
+// as this one.
+pub spec fn outruns(gap: Duration, recent: [Duration], league: League) -> Bool {
+  limit = match league {
+    :club => gap * 4
+    :county => gap * 3
+    :olympic => gap * 2
+  }
+
+  recent.size >= 5 and recent.count(earlier => earlier > limit) * 2 > recent.size
 }
 
 // A walker who keeps near their pace isn't running, even after two pauses of any length.
-pub proof fn pauses_are_forgiven(gap: Duration, recent: [Duration]) {
+pub proof fn pauses_are_forgiven(gap: Duration, recent: [Duration], league: League) {
   require recent.count(earlier => earlier > gap * 2) <= 2
-  claim not measure(gap, recent).is_burst()
+  require gap >= 0s or league == :olympic
+  claim not measure(gap, recent, league).is_burst()
 }
 
 // In a sorted list, most gaps are over a limit exactly when the middle one is.

@@ -1,11 +1,17 @@
-fn is_burst_after(recent_ms: [Int], gap_ms: Int) -> Bool {
-  measure(1ms * gap_ms, recent_ms.map(ms => 1ms * ms)).is_burst()
+fn is_burst_after(recent_ms: [Int], gap_ms: Int, league: League = :olympic) -> Bool {
+  measure(1ms * gap_ms, recent_ms.map(ms => 1ms * ms), league).is_burst()
 }
 
-test "a burst is more than twice as fast as the beat" {
+test "an Olympic burst is more than twice as fast as the beat" {
   expect not is_burst_after([200; 9], 100)
   expect is_burst_after([200; 9], 99)
   expect is_burst_after([200; 9], 0)
+}
+
+test "each league has its own limit" {
+  (league, fastest_legal) = each((League.club, 60), (:county, 80), (:olympic, 120))
+  expect not is_burst_after([240; 9], fastest_legal, league)
+  expect is_burst_after([240; 9], fastest_legal - 1, league)
 }
 
 test "nothing is a burst until there's a rhythm" {
@@ -14,8 +20,8 @@ test "nothing is a burst until there's a rhythm" {
   expect is_burst_after([200; 5], 1)
 }
 
-test "a steady rhythm is legal at any speed" (gap: u16) {
-  expect not is_burst_after([Int(gap); 9], gap)
+test "a steady rhythm is legal at any speed" (gap: u16, league: League) {
+  expect not is_burst_after([Int(gap); 9], gap, league)
 }
 
 test "a long pause doesn't make the old pace look like running" {

@@ -79,8 +79,11 @@ fn bar_eighths(stride: Stride) -> Int {
   if stride.beat is some(beat) and stride.gap > 0s { max(beat * 8 / stride.gap, 1) } else { 8 }
 }
 
-expect [1h, 200ms, 100ms, 99ms, 0s].map(gap => bar_eighths(Stride { gap, beat: 200ms }))
-  == [1, 8, 16, 24, 24]
+expect [1h, 200ms, 100ms, 99ms, 0s].map(gap => bar_eighths(Stride {
+  gap,
+  beat: 200ms,
+  league: :olympic,
+})) == [1, 8, 16, 24, 24]
 
 fn warning_cards(race: Race) {
   ui.row(gap: 1, () => {

@@ -1,5 +1,7 @@
 // A typist for the tests.
 import random
+import ./league { League }
+import ./passages
 import ./race { Race }
 import ./rivals { Pace }
 
@@ -8,10 +10,12 @@ pub const steady_gap = 200ms
 
 // Exactly one lap. The judges watch these steps: 5 has 0 to 4, 1 has 13 to 31, 2 has 52 to 76,
 // 3 has 97 to 115, 4 has 124 to 144, and 5 again has 152 to the end.
-pub fn one_lap(pace: Pace) -> Race { Race.new("the cat, ".repeat(18) + "stops.", pace) }
+pub fn one_lap(pace: Pace, league: League = :olympic) -> Race {
+  Race.new("the cat, ".repeat(18) + "stops.", pace, league)
+}
 
 // The rivals are too slow to give any cover after the first few steps.
-pub fn lonely_lap() -> Race { one_lap(5) }
+pub fn lonely_lap(league: League = :olympic) -> Race { one_lap(5, league) }
 
 // Types the character that's due, this long after the last key.
 pub fn step(edit race: Race, gap: Duration) {
@@ -30,9 +34,39 @@ pub fn burst_at(edit race: Race, steps: [Size]) {
   }
 }
 
+// A race against the slowest rivals. The defaults make the plain race, which takes 0:32.80.
+pub data Script {
+  league: League = :club,
+  passage: Size = 0,
+  wait: Duration = 200ms,  // from the gun to the first key
+  gap: Duration = steady_gap,
+  odd_gaps: List<(Int, Duration)> = [],  // Each is a key, counted from 1, and its own gap.
+  wrong_keys: Size = 0,                  // They come before the passage.
+}
+
+// Each key, and its gap.
+pub fn Script.keys(self) -> List<(Char, Duration)> {
+  text = "#".repeat(@wrong_keys) + passages.all[@passage].text
+  var keys = text.char_list().map(key => (key, @gap))
+  keys[0].1 = @wait
+  for (number, gap) in @odd_gaps { keys[number - 1].1 = gap }
+  keys
+}
+
+pub fn Script.race(self) -> Race {
+  var race = Race.new(passages.all[@passage].text, 5, @league)
+  for (key, gap) in @keys() { race.strike(key, race.last_time() + gap) }
+  race
+}
+
+// One burst for County's judges, and three for Olympic's.
+pub fn three_quick_keys(league: League) -> Script {
+  Script { league, odd_gaps: [(20, 60ms), (60, 80ms), (105, 80ms)] }
+}
+
 // Types to the end at about the rivals' pace, with rushes, pauses and wrong keys.
-pub fn ragged_race(passage: Str, pace: Pace, seed: u16) -> Race {
-  var race = Race.new(passage, pace), rng = random.new(seed)
+pub fn ragged_race(passage: Str, pace: Pace, seed: u16, league: League = :olympic) -> Race {
+  var race = Race.new(passage, pace, league), rng = random.new(seed)
   (rush_chance, beat) = (0.02 * F64(1 + rng.below(10)), 12s / pace * 9 / 10)
   while race.status() == :walking {
     // Three warnings would end most races early, so the rushes start at a random step.

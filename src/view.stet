@@ -55,7 +55,7 @@ fn lobby(edit app: App, now: Duration) {
 fn exhibition(now: Duration) {
   beat = 200ms
   _ = ui.every("exhibition", beat)
-  race = Race.new(passages.all[0].text, 60)
+  race = Race.new(passages.all[0].text, 60, :olympic)
   steps = (now / beat).floor_mod(race.passage.size)
   track_view.show(race, steps, beat * steps)
 }

@@ -1,10 +1,11 @@
 // These play the game through a Session, which runs the view with no terminal.
 import extra/tui { Frame }
 import ./app { Heat, countdown, final_pause }
+import ./league { League }
 import ./report
 import ./rivals { Pace }
 import ./track
-import ./typist
+import ./typist { Script }
 
 // `typed` is how much of the first passage has been typed.
 type Player { app: App, session: ui.Session, typed: Size = 0 }
@@ -245,7 +246,7 @@ fn watching(race: Race, since: Duration) -> Player {
 // The Last Bus against the slowest rivals. The first key comes `wait` after the gun, the next have
 // the `opening` gaps, and the rest are on the beat.
 fn last_bus(wait: Duration, opening: [Duration], beat: Duration, first_key: Char = 'A') -> Race {
-  var race = Race.new(passages.all[1].text, 5)
+  var race = Race.new(passages.all[1].text, 5, :olympic)
   race.strike(first_key, wait)
   for gap in opening { typist.step(edit race, gap) }
   while race.status() == :walking { typist.step(edit race, beat) }
@@ -290,6 +291,17 @@ test "the seventh key can be a burst, even if the first was wrong" {
 
 test "three slow gaps at the start are the rhythm, after any wait" {
   expect_warned_at_seventh_key(last_bus(each(100ms, 1s), [400ms; 3], 100ms))
+}
+
+test "the seventh key is a burst only past the league's limit" {
+  (gap, easiest_to_warn) = each((120ms, 3), (119ms, 2), (80ms, 2), (79ms, 1), (60ms, 1), (59ms, 0))
+  league = each(League.all)
+  race = Script { league, passage: 1, gap: 240ms, odd_gaps: [(7, gap)] }.race()
+  if Int(league) >= easiest_to_warn {
+    expect_warned_at_seventh_key(race)
+  } else {
+    expect report_words(race).contains(" 0 rushed keys 0 warnings")
+  }
 }
 
 table Tempo | gap: Duration {
@@ -343,7 +355,7 @@ test "the wait after the gun doesn't show in the rhythm" (wait: u16, keys: [(Tem
 
 test "the arrows reach every word of a long report" {
   text = passages.all[each(0..passages.all.size)].text
-  var race = Race.new(text, 5)
+  var race = Race.new(text, 5, :olympic)
   while race.status() == :walking {
     watcher = track.judge_facing(race.field.walker_spot(race.steps))
     is_safe = watcher is none | some(:back_straight) | some(:finish_line)
@@ -399,7 +411,7 @@ test "the report shows each of its words and verdicts in any window" (
 test "the longest word of any passage fits in the report" {
   longest = passages.all.flat_map(passage => passage.text.words().list()).max_by(word => word.size)
   word = longest else panic("there are no passages")
-  var race = Race.new("Go on then {word}", 5)
+  var race = Race.new("Go on then {word}", 5, :olympic)
   typist.burst_at(edit race, [11])
   typist.walk_to(edit race, race.passage.size)
   var player = watching(race, final_pause)
