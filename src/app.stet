@@ -1,5 +1,6 @@
 // The way from the lobby through a race to its report, and back. There's no clock here: `now` is
 // always how long the program has been running.
+import ./league { League }
 import ./passages
 import ./race { Race }
 import ./report
@@ -22,10 +23,13 @@ pub data Heat {
 }
 
 pub data App {
+  league: League = :club,
   pace: Pace,
   passage: Size = 0,
   heat: Heat? = none,  // There's none in the lobby.
 }
+
+pub fn App.change_league(edit self) { @league = @league.stricter() else :club }
 
 pub fn App.change_pace(edit self, change: Int) {
   @pace = (@pace + change).clamp(slowest_pace, fastest_pace)
@@ -36,10 +40,7 @@ pub fn App.change_passage(edit self, change: Int) {
 }
 
 pub fn App.start(edit self, now: Duration) {
-  @heat = Heat {
-    race: Race.new(passages.all[@passage].text, @pace, :olympic),
-    gun: now + countdown,
-  }
+  @heat = Heat { race: Race.new(passages.all[@passage].text, @pace, @league), gun: now + countdown }
 }
 
 // Goes back to the lobby. Rivals give cover only if they're near, so after a race that ran to its

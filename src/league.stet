@@ -6,3 +6,6 @@ pub table League | title: Str | limit: Int | limit_in_words: Str {
   county         | "County"   | 3          | "three times"
   olympic        | "Olympic"  | 2          | "twice"
 }
+
+// The next league up.
+pub fn League.stricter(self) -> League? { League.all.get(Int(self) + 1) }

@@ -1,4 +1,4 @@
-// type-without-running [--pace WPM]
+// type-without-running [--pace WPM] [--league club|county|olympic]
 //
 // A typing race that's judged like race walking.
 import cli
@@ -8,15 +8,17 @@ import terminal
 import extra/term_ui as ui
 import ./app { App }
 import ./keyboard
+import ./league { League }
 import ./rivals { Pace }
 import ./view
 
 // A typing race that's judged like race walking.
 data Options {
-  pace: Pace = 45,  // the rivals' speed in the first race, in words a minute
+  pace: Pace = 45,         // the rivals' speed in the first race, in words a minute
+  league: League = :club,  // how strict the judges are
 }
 
-Options is cli.Cli { pace as "--pace WPM" }
+Options is cli.Cli { pace as "--pace WPM", league as "--league" }
 
 // How long the program has to finish after a signal such as SIGTERM.
 const time_to_stop = 5s
@@ -36,7 +38,7 @@ fn run_on_screen(edit app: App) -> ui.Ending {
 
 fn main() -> u8 {
   options = cli.read<Options>("type-without-running") catch e { return cli.report(e) }
-  var app = App { pace: options.pace }
+  var app = App { league: options.league, pace: options.pace }
   ending = run_on_screen(edit app) catch e {
     return io.report(1, "type-without-running: can't use the terminal: {e}")
   }

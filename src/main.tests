@@ -49,6 +49,19 @@ test "a pace that's out of range is refused" {
   expect main() == 2
 }
 
+test "the league is Club, unless an option names another" {
+  run_as_written()
+  (arguments, name) = each((List<Text>(), "Club"), (["--league", "county"], "County"))
+  Env.arguments = arguments
+  Stdin.after(1s, "q")
+  expect main() == 0 and last_screen().text().contains("League   {name}")
+}
+
+test "any other league is refused" {
+  Env.arguments = ["--league", each("world", "", "c")]
+  expect main() == 2
+}
+
 // A terminal that takes `byte_time` over each byte that it's sent, and takes none during its stall.
 type SlowTerminal { byte_time: Duration, stall: (MonotonicTime, MonotonicTime)? = none }
 
@@ -73,6 +86,7 @@ fn last_screen() -> tui.Frame {
 test "a steady typist walks cleanly on a terminal that can't keep up" {
   run_as_written()
   sim.set_max_delay(0ms)
+  Env.arguments = ["--league", "olympic"]
   Stdin.after(1s, "\r")
   for at, key in passages.all[0].text.bytes { Stdin.after(4100ms + 100ms * at, [key]) }
   Stdin.after(2m, "\x03")

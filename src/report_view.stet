@@ -58,10 +58,10 @@ fn headline(race: Race) {
   ui.column(padding: (1, 1), () => {
     if report.final_place(race) is some(place) {
       outcome = if place == 1 { "YOU WON" } else { "You finished {styles.ordinal(place)}" }
-      ui.label("{outcome} in {styles.stopwatch(time)}", style: styles.safe)
+      ui.label("{race.league.title}: {outcome} in {styles.stopwatch(time)}", style: styles.safe)
     } else {
       judges = race.warnings.map(warning => "{warning.judge.number}").join(", ")
-      ui.label("DISQUALIFIED by judges {judges}", style: styles.alarm)
+      ui.label("{race.league.title}: DISQUALIFIED by judges {judges}", style: styles.alarm)
     }
 
     ui.row(gap: 3, () => {

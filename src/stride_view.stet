@@ -72,11 +72,15 @@ fn draw_chart(edit frame: Frame, race: Race) {
 
 const bar_glyphs = ["▁", "▂", "▃", "▄", "▅", "▆", "▇", "█"]
 
-// A footfall on the beat fills one row, and the fastest legal one fills two. Only a burst reaches
-// the third.
+// A footfall on the beat fills one row, and the league's fastest legal one fills two. Only a burst
+// reaches the third.
 fn bar_eighths(stride: Stride) -> Int {
   if stride.is_burst() { return 8 * height }
-  if stride.beat is some(beat) and stride.gap > 0s { max(beat * 8 / stride.gap, 1) } else { 8 }
+  beat = stride.beat else return 8
+  if stride.gap <= 0s { return 8 }
+
+  eighths = max(beat * 8 / stride.gap, 1)
+  if eighths <= 8 { eighths } else { 8 + (eighths - 8) / (stride.league.limit - 1) }
 }
 
 expect [1h, 200ms, 100ms, 99ms, 0s].map(gap => bar_eighths(Stride {
@@ -84,6 +88,18 @@ expect [1h, 200ms, 100ms, 99ms, 0s].map(gap => bar_eighths(Stride {
   beat: 200ms,
   league: :olympic,
 })) == [1, 8, 16, 24, 24]
+
+expect [480ms, 240ms, 120ms, 80ms, 79ms].map(gap => bar_eighths(Stride {
+  gap,
+  beat: 240ms,
+  league: :county,
+})) == [4, 8, 12, 16, 24]
+
+expect [480ms, 240ms, 120ms, 60ms, 59ms].map(gap => bar_eighths(Stride {
+  gap,
+  beat: 240ms,
+  league: :club,
+})) == [4, 8, 10, 16, 24]
 
 fn warning_cards(race: Race) {
   ui.row(gap: 1, () => {

@@ -31,18 +31,20 @@ fn lobby(edit app: App, now: Duration) {
   ui.column(padding: (1, 0), () => exhibition(now))
   ui.column(padding: (2, 0), () => {
     ui.text(
-      "You're the @, and each right key is a step. A key more than twice as fast as your rhythm is "
-        + "running, and if three judges see you run, you're out. They see only what's lit, so make "
-        + "use of your rivals' shadows."
+      "You're the @, and each right key is a step. A key more than {app.league.limit_in_words} "
+        + "as fast as your rhythm is running, and if three judges see you run, you're out. They "
+        + "see only what's lit, so make use of your rivals' shadows."
     )
     ui.label("")
     passage = passages.all[app.passage]
+    ui.label("Tab  League   {app.league.title}", style: styles.strong)
     ui.label("↑ ↓  Passage  {passage.title}, {passage.text.size} steps", style: styles.strong)
     ui.label("← →  Rivals   about {app.pace} words a minute", style: styles.strong)
     ui.label("")
     ui.key_help()
   })
 
+  if ui.is_pressed(:tab) { app.change_league() }
   if ui.is_pressed(:up) { app.change_passage(-1) }
   if ui.is_pressed(:down) { app.change_passage(1) }
   if ui.is_pressed(:left) { app.change_pace(-pace_step) }

@@ -10,12 +10,12 @@ import ./typist { Script }
 // `typed` is how much of the first passage has been typed.
 type Player { app: App, session: ui.Session, typed: Size = 0 }
 
-fn in_lobby(pace: Int) -> Player {
-  Player { app: App { pace }, session: ui.Session.new((80, 24)) }
+fn in_lobby(pace: Int, league: League = :olympic) -> Player {
+  Player { app: App { league, pace }, session: ui.Session.new((80, 24)) }
 }
 
-fn at_the_gun(pace: Int) -> Player {
-  var player = in_lobby(pace)
+fn at_the_gun(pace: Int, league: League = :olympic) -> Player {
+  var player = in_lobby(pace, league)
   player.press("\r")
   player.wait(countdown)
   player
@@ -68,7 +68,32 @@ test "the arrows choose the passage and the rivals" {
 test "the other two arrows go back" {
   var player = in_lobby(40)
   player.press("\x1b[A\x1b[D")
-  expect player.app == App { pace: 35, passage: passages.all.size - 1 }
+  expect player.app == App { league: :olympic, pace: 35, passage: passages.all.size - 1 }
+}
+
+test "Tab goes round the leagues, and the lobby explains each one's limit" {
+  var player = in_lobby(40, :club)
+  for (name, limit) in [
+    ("Club", "four times"),
+    ("County", "three times"),
+    ("Olympic", "twice"),
+    ("Club", "four times"),
+  ] {
+    screen = player.screen_words()
+    expect screen.contains("League {name}") and screen.contains("more than {limit} as fast")
+    expect not screen.contains("…")
+    player.press("\t")
+  }
+}
+
+test "the race and the report name the league, which Tab can't change once it has begun" {
+  (league, name) = each((League.club, "Club"), (:county, "County"), (:olympic, "Olympic"))
+  var player = at_the_gun(5, league)
+  player.press("\t")
+  expect player.screen().lines()[0].contains(name)
+  player.walk_to(164)
+  player.wait(final_pause)
+  expect player.screen().contains("{name}: YOU WON") and player.app.league == league
 }
 
 test "nobody moves during the countdown" {
@@ -103,7 +128,7 @@ test "the passage scrolls, and the scoreboard keeps up" {
 test "Esc gives up" {
   var player = at_the_gun(40)
   player.press("Ke\x1b")
-  expect player.app == App { pace: 40 }
+  expect player.app == App { league: :olympic, pace: 40 }
 }
 
 test "the marks under the passage start where the judge starts watching" {
@@ -182,7 +207,7 @@ test "the fastest steady rhythm wins" {
   expect screen.contains("YOU WON in 0:32.8") and screen.contains("2nd  Amara  0:33.1")
   expect screen.contains("You never broke stride")
   player.press("\r")
-  expect player.app == App { pace: 57, passage: 1 }
+  expect player.app == App { league: :olympic, pace: 57, passage: 1 }
 }
 
 test "the report names the words, even if the typist carries on after being disqualified" {
@@ -237,7 +262,7 @@ test "the headline and the results agree about a lower place" {
 
 // A race that ended this long ago.
 fn watching(race: Race, since: Duration) -> Player {
-  var player = in_lobby(race.field.pace)
+  var player = in_lobby(race.field.pace, race.league)
   player.app.heat = Heat { race, gun: -race.last_time() - since }
   _ = player.frame()
   player

@@ -30,7 +30,7 @@ fn type_steadily(terminal: net.Conn, text: Str) {
 }
 
 fn main() {
-  program = settings.program("PROGRAM") else panic("PROGRAM isn't set")
+  program = settings.text("PROGRAM") else panic("PROGRAM isn't set")
   options = exec.Start {
     input: :terminal,
     output: :terminal,
@@ -39,7 +39,7 @@ fn main() {
     input_permit: exec.any_input(),
   }
 
-  :started(child) = exec.start(program, options) else panic("it didn't start")
+  :started(child) = exec.start("{program} --league olympic", options) else panic("it didn't start")
   terminal = Exec.stream(child, :input) else panic("it has no terminal")
   _ = read_until(terminal, "The Warm-Up")
   terminal.add("\r".bytes)
