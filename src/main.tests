@@ -92,7 +92,7 @@ test "a steady typist walks cleanly on a terminal that can't keep up" {
   Stdin.after(2m, "\x03")
   with Stdout = SlowTerminal { byte_time: 125us } { _ = main() }
   screen = last_screen().text()
-  expect screen.contains("YOU WON in 0:16.4") and screen.contains("0 rushed keys")
+  expect screen.contains("YOU WON in 0:16.40") and screen.contains("0 rushed keys")
 }
 
 // Up to half a millisecond a byte, with a stall of up to 25 s that begins in the first five.
@@ -178,7 +178,7 @@ test "a steady typist walks cleanly in a very large window" {
   Stdin.after(2m, "\x03")
   _ = run_slowly(edit app, 6ms)
   screen = last_screen().text()
-  expect screen.contains("YOU WON in 0:02.5") and screen.contains(" 0 rushed keys")
+  expect screen.contains("YOU WON in 0:02.54") and screen.contains(" 0 rushed keys")
 }
 
 test "keys are timed as they arrive, however long a frame takes to work out" (

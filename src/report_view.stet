@@ -58,7 +58,7 @@ fn headline(race: Race) {
   ui.column(padding: (1, 1), () => {
     if report.final_place(race) is some(place) {
       outcome = if place == 1 { "YOU WON" } else { "You finished {styles.ordinal(place)}" }
-      ui.label("{race.league.title}: {outcome} in {styles.stopwatch(time)}", style: styles.safe)
+      ui.label("{race.league.title}: {outcome} in {styles.result_time(time)}", style: styles.safe)
     } else {
       judges = race.warnings.map(warning => "{warning.judge.number}").join(", ")
       ui.label("{race.league.title}: DISQUALIFIED by judges {judges}", style: styles.alarm)
@@ -81,10 +81,10 @@ fn results(race: Race) {
 }
 
 fn result_line(place: Int, standing: Standing) {
-  name = (standing.rival?.title else "You").pad_end(6)
+  name = (standing.rival?.title else "You").pad_end(5)
   style = if standing.rival is none { styles.walker } else { styles.plain }
   if standing.time is some(time) {
-    ui.label("{styles.ordinal(place)}  {name} {styles.stopwatch(time)}", style: style)
+    ui.label("{styles.ordinal(place)}  {name} {styles.result_time(time)}", style: style)
   } else {
     ui.label("DQ   {name}", style: style)
   }
@@ -120,7 +120,7 @@ fn word_list(race: Race, found: [Temptation], selected: Size, height: ui.Length)
 fn photo(race: Race, temptation: Temptation) {
   footfall = temptation.worst.footfall
   word = temptation.word.spelling(race.passage)
-  caption = "\"{word}\" at {styles.stopwatch(footfall.time)}: {timing(footfall.stride)}"
+  caption = "\"{word}\" at {styles.result_time(footfall.time)}: {timing(footfall.stride)}"
   ui.label(caption, style: styles.strong, align: :center)
   track_view.show(race, footfall.at, footfall.time)
 }

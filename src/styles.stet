@@ -15,6 +15,7 @@ pub fn of_burst(burst: Burst) -> Style {
   if burst.is_warned { alarm } else { caution }
 }
 
+// The clock during a race.
 pub fn stopwatch(time: Duration) -> Text {
   require time >= 0s
 
@@ -23,6 +24,17 @@ pub fn stopwatch(time: Duration) -> Text {
 }
 
 expect stopwatch(61250ms) == "1:01.2"
+
+// A time in the report or the book.
+pub fn official_time(hundredths: Int) -> Text {
+  require hundredths >= 0
+
+  "{hundredths / 6000}:{(hundredths / 100 % 60).zero_pad(2)}.{(hundredths % 100).zero_pad(2)}"
+}
+
+pub fn result_time(time: Duration) -> Text { official_time(report.hundredths(time)) }
+
+expect [0s, 61059999us, 1h].map(result_time) == ["0:00.00", "1:01.05", "60:00.00"]
 
 // There are only seven walkers, so this needn't know about 21st.
 pub fn ordinal(place: Int) -> Text {

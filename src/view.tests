@@ -204,7 +204,7 @@ fn after_race(pace: Int, bursts: [Size]) -> Player {
 test "the fastest steady rhythm wins" {
   var player = after_race(55, [])
   screen = player.screen()
-  expect screen.contains("YOU WON in 0:32.8") and screen.contains("2nd  Amara  0:33.1")
+  expect screen.contains("YOU WON in 0:32.80") and screen.contains("2nd  Amara 0:33.13")
   expect screen.contains("You never broke stride")
   player.press("\r")
   expect player.app == App { league: :olympic, pace: 57, passage: 1 }
@@ -242,7 +242,8 @@ test "a short window still lists the words" {
 test "Tab shows a photo of the selected word" {
   var player = after_race(5, [18, 29])
   player.press("\x1b[B\t")
-  expect player.screen().contains(`"and" at 0:05.7: a step of 50 ms, against your rhythm of 200 ms`)
+  expect player.screen()
+    .contains(`"and" at 0:05.70: a step of 50 ms, against your rhythm of 200 ms`)
   expect player.screen().has('@')
   player.press("\t")
   expect player.screen().contains("Results")
@@ -251,11 +252,11 @@ test "Tab shows a photo of the selected word" {
 test "the headline and the results agree about a lower place" {
   var player = after_race(60, [])
   screen = player.screen_words()
-  expect screen.contains("You finished 4th in 0:32.8")
+  expect screen.contains("You finished 4th in 0:32.80")
 
   lines = [
-    "1st Amara 0:30.3", "2nd Bruno 0:31.5", "3rd Chen 0:32.4", "4th You 0:32.8", "5th Dasha 0:33.4",
-    "6th Emil 0:34.8", "7th Farid 0:36.4",
+    "1st Amara 0:30.37", "2nd Bruno 0:31.53", "3rd Chen 0:32.47", "4th You 0:32.80",
+    "5th Dasha 0:33.46", "6th Emil 0:34.89", "7th Farid 0:36.44",
   ]
   expect lines.all(line => screen.contains(line))
 }
@@ -293,10 +294,10 @@ fn expect_warned_at_seventh_key(race: Race) {
 
 test "a late start costs time, but earns no warning" {
   (wait, headline) = each(
-    (100ms, "YOU WON in 0:19.3 116 wpm"),
-    (1s, "YOU WON in 0:20.2 111 wpm"),
-    (30s, "YOU WON in 0:49.2 46 wpm"),
-    (400s, "You finished 2nd in 6:59.2 5 wpm"),
+    (100ms, "YOU WON in 0:19.30 116 wpm"),
+    (1s, "YOU WON in 0:20.20 111 wpm"),
+    (30s, "YOU WON in 0:49.20 46 wpm"),
+    (400s, "You finished 2nd in 6:59.20 5 wpm"),
   )
   expect report_words(last_bus(wait, [400ms, 400ms], 100ms))
     .contains("{headline} 0 wrong keys 0 rushed keys 0 warnings")
