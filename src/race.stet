@@ -36,6 +36,7 @@ pub type Race {
       and footfall.at <= @steps
       and every j in 0..i { @footfalls[j].at <= footfall.at }
   }
+  claim every footfall in @footfalls { footfall.time >= 0s }
   // Every warning has a recorded burst behind it, of which that judge had a clear view.
   claim every warning in @warnings {
     warning.footfall < @footfalls.size
@@ -169,6 +170,33 @@ pub fn Race.strike(edit self, key: Char, time: Duration) {
     if is_seen_running(@field, footfall, judge) and not has_warned(judge, @warnings) {
       @warnings.push(Warning { judge, footfall: @footfalls.size - 1 })
     }
+  }
+}
+
+// The race that the same keys would have made in this league, against the same rivals.
+pub fn Race.rejudged(self, league: League) -> Race {
+  claim result.league == league and result.passage == @passage and result.field == @field
+  claim has_first_keys(result.footfalls, @footfalls)
+
+  // No key is left out while that race is still on.
+  claim result.footfalls.size == @footfalls.size or result.status() != :walking
+
+  var again = Race { passage: @passage, field: @field, league }
+  for index, footfall in @footfalls {
+    invariant again.league == league and again.passage == @passage and again.field == @field
+    invariant has_first_keys(again.footfalls, @footfalls)
+    invariant again.footfalls.size == index or again.status() != :walking
+
+    again.strike(footfall.key, footfall.time)
+  }
+
+  again
+}
+
+// Whether `part` has the keys that `whole` begins with, at the same times.
+spec fn has_first_keys(part: [Footfall], whole: [Footfall]) -> Bool {
+  part.size <= whole.size and every i, footfall in part {
+    footfall.key == whole[i].key and footfall.time == whole[i].time
   }
 }
 

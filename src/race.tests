@@ -1,5 +1,5 @@
 import random
-import ./typist { burst_at, lonely_lap, one_lap, step, three_quick_keys, walk_to }
+import ./typist { burst_at, lonely_lap, one_lap, ragged_race, step, three_quick_keys, walk_to }
 
 test "only the right character moves the walker" {
   var race = Race.new("Go on", 60, :olympic)
@@ -124,6 +124,24 @@ test "the same keys are clean in Club, warned in County and disqualified in Olym
     league => three_quick_keys(league).race().warnings.map(warning => warning.judge.number)
   )
   expect judges == [[], [1], [1, 2, 3]]
+}
+
+test "a race that's judged again is the race that its keys make in the other league" {
+  (raced, other) = (each(League.club, :county), each(League.all))
+  expect three_quick_keys(raced).race().rejudged(other) == three_quick_keys(other).race()
+}
+
+test "a ragged typist's burst in one league is a burst in every stricter one" (
+  seed: u16,
+  pace: Pace,
+) {
+  club = ragged_race("the cat, ".repeat(18), pace, seed, :club)
+  (county, olympic) = (club.rejudged(:county), club.rejudged(:olympic))
+  for (easy, strict) in [(club, county), (county, olympic)] {
+    for i, footfall in strict.footfalls {
+      expect footfall.stride.is_burst() or not easy.footfalls[i].stride.is_burst()
+    }
+  }
 }
 
 // The rules in their plainest form: it shares only the stadium's geometry with the code.

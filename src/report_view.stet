@@ -1,5 +1,6 @@
 // The finish report.
 import extra/term_ui as ui
+import extra/tui { Run }
 import ./app { Heat }
 import ./passage_view
 import ./race { Race }
@@ -30,10 +31,14 @@ pub fn show(edit heat: Heat) {
       photo(race, temptation)
       heat.selected_word = word_list(race, found, heat.selected_word, :fixed(7))
     } else {
-      headline(race)
+      notes = remarks(race)
+      headline(race, notes)
       ui.with_size((columns, rows) => {
         is_wide = columns >= side_by_side_columns
-        ui.column(height: :at_most(max(rows - results_rows, 0)), () => {
+
+        // Where the results are above the words, it's the words that make room for the remarks.
+        word_rows = if is_wide { results_rows } else { results_rows - notes.size }
+        ui.column(height: :at_most(max(rows - word_rows, 0)), () => {
           if is_wide { passage_view.marked(race, found, selected?.word) } else { results(race) }
         })
 
@@ -53,7 +58,7 @@ pub fn show(edit heat: Heat) {
   }
 }
 
-fn headline(race: Race) {
+fn headline(race: Race, notes: [Run]) {
   time = race.last_time()
   ui.column(padding: (1, 1), () => {
     if report.final_place(race) is some(place) {
@@ -71,7 +76,25 @@ fn headline(race: Race) {
       ui.label(bursts.with_noun("rushed key", "rushed keys"))
       ui.label(race.warnings.size.with_noun("warning", "warnings"))
     })
+
+    for note in notes { ui.label(note.text, style: note.style) }
   })
+}
+
+// A line each, under the headline.
+fn remarks(race: Race) -> List<Run> {
+  var lines = List<Run>()
+  if race.status() == :finished and race.league.stricter() is some(league) {
+    lines.push(Run { text: "{league.title} would have {second_opinion(race.rejudged(league))}" })
+  }
+
+  lines
+}
+
+fn second_opinion(race: Race) -> Text {
+  if race.status() == :disqualified { return "disqualified you" }
+  if race.warnings.is_empty() { return "found it clean" }
+  "given {race.warnings.size.with_noun("warning", "warnings")}"
 }
 
 fn results(race: Race) {

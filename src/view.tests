@@ -330,6 +330,36 @@ test "the seventh key is a burst only past the league's limit" {
   }
 }
 
+test "a finish brings the next league's opinion" {
+  expect report_words(Script {}.race()).contains("County would have found it clean")
+
+  club = report_words(typist.three_quick_keys(:club).race())
+  expect club.contains("YOU WON in 0:32.42") and club.contains(" 0 rushed keys 0 warnings")
+  expect club.contains("County would have given 1 warning ")
+
+  county = report_words(typist.three_quick_keys(:county).race())
+  expect county.contains("YOU WON in 0:32.42") and county.contains(" 1 rushed key 1 warning")
+  expect county.contains("WARNED by judge 1")
+  expect county.contains("Olympic would have disqualified you")
+
+  twice = Script { league: :county, odd_gaps: [(20, 80ms), (60, 80ms)] }
+  expect report_words(twice.race()).contains("Olympic would have given 2 warnings")
+}
+
+test "the next league's judges can't see through the same rivals either" {
+  (pace, opinion) = each((5, "given 1 warning"), (60, "found it clean"))
+  var race = typist.one_lap(pace, :club)
+  typist.burst_at(edit race, [22])
+  typist.walk_to(edit race, 168)
+  expect report_words(race).contains("County would have {opinion}")
+}
+
+test "there's no second opinion in Olympic, or of a disqualification" {
+  script =
+    each(Script { league: :olympic }, Script { odd_gaps: [(20, 40ms), (60, 40ms), (105, 40ms)] })
+  expect not report_words(script.race()).contains("would have")
+}
+
 table Tempo | gap: Duration {
   rushed    | 50ms
   steady    | 200ms
@@ -419,8 +449,9 @@ test "the report shows each of its words and verdicts in any window" (
   shows_photo: Bool,
   seed: u16,
   pace: Pace,
+  league: League,
 ) {
-  race = typist.ragged_race(passages.all[Int(seed) % passages.all.size].text, pace, seed)
+  race = typist.ragged_race(passages.all[Int(seed) % passages.all.size].text, pace, seed, league)
   var player = watching(race, final_pause)
   player.session.resize(size)
   if shows_photo { player.press("\t") }
