@@ -76,6 +76,8 @@ pub fn Heat.strike(edit self, key: Char, now: Duration) {
   @race.strike(key, now - @gun)
 }
 
+pub fn Heat.pause(edit self, now: Duration) { @race.pause(now - @gun) }
+
 // The race clock. It's negative during the countdown, and stops at the end.
 pub fn Heat.time(self, now: Duration) -> Duration {
   if @race.status() == :walking { now - @gun } else { @race.last_time() }

@@ -221,3 +221,24 @@ test "when the input ends, the keys before that still count" {
   expect run_slowly(edit app, 100ms) == :interrupted
   expect app.heat?.race == race
 }
+
+test "Ctrl-Z counts against a race only between the gun and the last key" {
+  run_as_written()
+  sim.set_max_delay(0ms)
+  (at, counts) =
+    each((999ms, false), (1001ms, true), (2100ms, true), (3399ms, true), (3401ms, false))
+  var keys: List<(Duration, u8)> = [(at, 0x1a)]
+  for index, key in short_passage.bytes {
+    time = 1200ms + 200ms * index
+    keys.push((if time < at { time } else { time + 500ms }, key))
+  }
+
+  for (time, key) in keys.sorted() { Stdin.after(time, [key]) }
+  Signals.after(at + 500ms, :cont)
+  var app = short_heat(1s)
+  Stdin.after(1m, "\x03")
+  _ = run_slowly(edit app, each(0ms, 40ms))
+  screen = final_screen(app)
+  expect screen.contains("YOU WON in 0:02.40")
+  expect screen.contains("No record: paused by Ctrl-Z") == counts
+}

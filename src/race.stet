@@ -22,6 +22,7 @@ pub type Race {
   pub readonly steps: Size = 0,
   pub readonly footfalls: List<Footfall> = [],
   pub readonly warnings: List<Warning> = [],
+  pub readonly was_paused: Bool = false,
 }
   claim @steps <= @passage.size and @field.distance == @passage.size
   // There's one step for each right key in the record, and no other way to move.
@@ -74,7 +75,7 @@ pub spec fn gaps_before(footfalls: [Footfall], index: Int) -> [Duration] {
 
 pub fn Race.new(passage: Str, pace: Pace, league: League) -> Race {
   claim result.passage == passage.char_list() and result.field.pace == pace
-  claim result.league == league and result.footfalls.is_empty()
+  claim result.league == league and result.footfalls.is_empty() and not result.was_paused
 
   characters = passage.char_list()
   Race { field: Field { pace, distance: characters.size }, passage: characters, league }
@@ -156,8 +157,8 @@ pub fn Race.strike(edit self, key: Char, time: Duration) {
       }
   }
 
-  // A warning is never withdrawn.
-  claim (old @warnings).is_prefix_of(@warnings)
+  // A warning is never withdrawn, and a pause is never forgotten.
+  claim (old @warnings).is_prefix_of(@warnings) and @was_paused == old @was_paused
 
   if time < 0s or @status() != :walking { return }
 
@@ -171,6 +172,14 @@ pub fn Race.strike(edit self, key: Char, time: Duration) {
       @warnings.push(Warning { judge, footfall: @footfalls.size - 1 })
     }
   }
+}
+
+// Notes that the player stopped the clock. That matters only between the gun and the last key.
+pub fn Race.pause(edit self, time: Duration) {
+  claim @was_paused == (old @was_paused or (time >= 0s and (old self).status() == :walking))
+  claim identical(self, Race { ..old self, was_paused: @was_paused })
+
+  if time >= 0s and @status() == :walking { @was_paused = true }
 }
 
 // The race that the same keys would have made in this league, against the same rivals.

@@ -17,6 +17,9 @@ pub fn show(edit heat: Heat, now: Duration) {
   // A paste isn't a key, so it takes no steps.
   var took_key = false
   ui.intercept_keys(event => {
+    // Ctrl-Z is only noted here, and goes on to suspend the game.
+    if event is :key(:char('z'), :ctrl) { heat.pause(now) }
+
     :key(:char(key), :plain) = event else return false
     heat.strike(key, now)
     took_key = true

@@ -4,6 +4,7 @@ import extra/tui { Run }
 import ./app { Heat }
 import ./passage_view
 import ./race { Race }
+import ./record
 import ./report { Standing, Temptation }
 import ./rhythm { Stride }
 import ./styles
@@ -84,6 +85,12 @@ fn headline(race: Race, notes: [Run]) {
 // A line each, under the headline.
 fn remarks(race: Race) -> List<Run> {
   var lines = List<Run>()
+  bars = record.bars(race)
+  if race.status() == :finished and not bars.is_empty() {
+    reasons = bars.map(bar => bar.reason).join(", ")
+    lines.push(Run { text: "No record: {reasons}", style: styles.caution })
+  }
+
   if race.status() == :finished and race.league.stricter() is some(league) {
     lines.push(Run { text: "{league.title} would have {second_opinion(race.rejudged(league))}" })
   }

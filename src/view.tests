@@ -360,6 +360,28 @@ test "there's no second opinion in Olympic, or of a disqualification" {
   expect not report_words(script.race()).contains("would have")
 }
 
+test "a finish that can't be a record stands, and the report says why" {
+  sloppy = report_words(Script { wrong_keys: 19 }.race())
+  expect sloppy.contains("YOU WON in 0:36.60")
+  expect sloppy.contains("No record: over 1 key in 10 wrong County")
+
+  hasty = report_words(Script { gap: 38ms }.race())
+  expect hasty.contains(" 308 wpm") and hasty.contains("No record: over 300 words a minute County")
+}
+
+test "the report has room for every reason at once" {
+  var player = at_the_gun(5)
+  player.press("#".repeat(19) + "\x1a")
+
+  // A Session can't be resumed after Ctrl-Z, so a new one takes over.
+  player.session = ui.Session.new((80, 24))
+  player.wait(countdown)
+  player.press(passages.all[0].text)
+  player.wait(final_pause)
+  expect player.screen()
+    .contains("No record: paused by Ctrl-Z, over 1 key in 10 wrong, over 300 words a minute")
+}
+
 table Tempo | gap: Duration {
   rushed    | 50ms
   steady    | 200ms
