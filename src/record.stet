@@ -1,4 +1,4 @@
-// Which finishes may set a record.
+// Which finishes may set a record, and how one compares with another.
 import ./race { Race }
 import ./report
 
@@ -24,3 +24,43 @@ fn Bar.applies(self, race: Race) -> Bool {
 }
 
 pub fn bars(race: Race) -> List<Bar> { Bar.all.filter(bar => bar.applies(race)) }
+
+// The rule, in the words of the player. `shown` is the speed in the report.
+pub spec fn is_eligible(race: Race) -> Bool {
+  race.steps == race.passage.size
+    and race.warnings.size < 3
+    and not race.was_paused
+    and (race.footfalls.size - race.steps) * 10 <= race.footfalls.size
+    and report.words_per_minute(race.steps, race.last_time()) is some(shown)
+    and shown <= 300
+}
+
+// A finish as the report showed it. `speed` is in words a minute.
+pub data Record { hundredths: Size, speed: Int }
+
+pub spec fn is_earned(record: Record, race: Race) -> Bool {
+  is_eligible(race)
+    and record.hundredths == race.last_time().micros() / 10_000
+    and report.words_per_minute(race.steps, race.last_time()) == some(record.speed)
+}
+
+// What this race would put in the book, if it's the best so far.
+pub fn of(race: Race) -> Record? {
+  claim (result is not none) == is_eligible(race)
+  claim if result is some(record) { is_earned(record, race) }
+
+  if race.status() != :finished or not bars(race).is_empty() { return none }
+  Record {
+    hundredths: report.hundredths(race.last_time()),
+    speed: try report.words_per_minute(race.steps, race.last_time()),
+  }
+}
+
+// A margin is in hundredths of a second.
+pub type Comparison = first | beat(Int) | equalled | missed(Int)
+
+pub fn Record.compare(self, standing: Record?) -> Comparison {
+  best = standing else return :first
+  margin = best.hundredths - @hundredths
+  if margin > 0 { :beat(margin) } else if margin < 0 { :missed(-margin) } else { :equalled }
+}
