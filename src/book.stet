@@ -1,4 +1,5 @@
 // The record book: the best time for each passage in each league, and the words that tempt most.
+import bytes { Bytes }
 import ./league { League }
 import ./race { Race }
 import ./record { Comparison, Record }
@@ -12,6 +13,8 @@ pub type Book {
   pub readonly words: Map<Text, Int> = Map(),  // how many races each word tempted the player in
 }
   claim every method { keeps_records(old self, self) }
+
+pub Book is Bytes
 
 // No record is lost, and each stays just as it is unless a faster one takes its place.
 pub spec fn keeps_records(before: Book, after: Book) -> Bool {

@@ -42,6 +42,9 @@ pub const all: List<Passage> = [
   },
 ]
 
+// A position in `all`.
+pub type Number = Int where 0 <= it < all.size
+
 test "every passage can be typed on a plain keyboard" {
   for passage in all {
     expect passage.text.bytes.all(byte => byte is 'a'..='z' | 'A'..='Z' | ' ' | ',' | '.')

@@ -1,0 +1,76 @@
+// The file that holds the book.
+import bytes { Bytes }
+import crc
+import io
+import ./book { Book, adds_only, keeps_records }
+import ./league { League }
+import ./passages
+import ./race { Race }
+import ./rivals { Pace }
+
+// What the lobby offers.
+pub data Choice { league: League, passage: passages.Number, pace: Pace }
+
+// A new book has no `next`.
+pub data Saved { book: Book, next: Choice? }
+pub Saved is Bytes { is_saved = true }
+
+// Without the checksum, one damaged byte could read as a time that nobody made.
+data Sealed { checksum: u32, saved: List<u8> }
+Sealed is Bytes { is_saved = true }
+
+pub data NotABook {}
+
+// A full book takes a few kilobytes. This saves reading all of some huge file that isn't one.
+const max_bytes = 1 << 20
+
+// Another game holds the file only while it saves. The screen is frozen during this wait.
+const max_wait = 3s
+
+fn encode(saved: Saved) -> List<u8> {
+  claim decode(result) == some(saved)
+
+  contents = bytes.encode(saved)
+  bytes.encode(Sealed { checksum: crc.crc32(0, contents), saved: contents })
+}
+
+fn decode(contents: [u8]) -> Saved? {
+  if contents.is_empty() { return Saved { book: Book.new(), next: none } }
+
+  sealed = try bytes.try_decode<Sealed>(contents)
+  if sealed.checksum != crc.crc32(0, sealed.saved) { return none }
+  bytes.try_decode<Saved>(sealed.saved)
+}
+
+// What a file with these contents holds once the race is in it.
+fn with_race(contents: [u8], race: Race, next: Choice) -> List<u8> {
+  claim fails == (decode(contents) is none)
+  claim if succeeds {
+    decode(contents) is some(before)
+      and decode(result) is some(after)
+      and keeps_records(before.book, after.book)
+      and adds_only(race, before.book, after.book)
+  }
+
+  var saved = decode(contents) else fail NotABook {}
+  saved.book.enter(race)
+  saved.next = next
+  encode(saved)
+}
+
+pub fn read(file: Path) -> Saved {
+  contents = io.read(file, max_bytes) catch io.Error { reason: :missing, .. } { [] }
+  decode(contents) else fail NotABook {}
+}
+
+// Saves a race in the book as the file has it now, and returns that book, without the race. Games
+// take turns here, and the file is replaced whole or not at all.
+pub fn enter(file: Path, race: Race, next: Choice) -> Book {
+  var found = List<u8>()
+  io.update(file, max_bytes, max_wait, contents => {
+    found = copy (contents else [])
+    with_race(found, race, next)
+  })
+
+  (decode(found) else panic("only a book is updated")).book
+}
