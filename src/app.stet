@@ -1,8 +1,11 @@
 // The way from the lobby through a race to its report, and back. There's no clock here: `now` is
 // always how long the program has been running.
+import ./book { Book }
+import ./book_file { Choice }
 import ./league { League }
 import ./passages
 import ./race { Race }
+import ./record { Comparison }
 import ./report
 import ./rivals { Pace, fastest_pace, slowest_pace }
 
@@ -20,13 +23,21 @@ pub data Heat {
   gun: Duration,            // when the race starts, by the program's clock
   selected_word: Size = 0,  // a row of the report
   shows_photo: Bool = false,
+  is_result_taken: Bool = false,
+  comparison: Comparison? = none,  // with the record as it stood when the race ended
 }
 
 pub data App {
   league: League = :club,
   pace: Pace,
   passage: Size = 0,
-  heat: Heat? = none,  // There's none in the lobby.
+  heat: Heat? = none,       // There's none in the lobby.
+  book: Book = Book.new(),  // as this game last read or saved it
+  is_saving: Bool = true,
+}
+
+pub fn App.choose(edit self, choice: Choice) {
+  (@league, @passage, @pace) = (choice.league, choice.passage, choice.pace)
 }
 
 pub fn App.change_league(edit self) { @league = @league.stricter() else :club }
@@ -55,6 +66,27 @@ pub fn App.leave_heat(edit self) {
   }
 
   if race.status() == :finished { @change_passage(1) }
+}
+
+// What the lobby will offer after this heat.
+pub fn App.next_choice(self) -> Choice {
+  var lobby = copy self
+  lobby.leave_heat()
+  Choice { league: lobby.league, passage: lobby.passage, pace: lobby.pace }
+}
+
+// Returns a race that has ended, but only once, so that it goes in the book only once.
+pub fn App.take_result(edit self) -> Race? {
+  edit heat = @heat else return none
+  if heat.race.status() == :walking or heat.is_result_taken { return none }
+  heat.is_result_taken = true
+  heat.race
+}
+
+// Takes the book as it stands at the end of the heat.
+pub fn App.compare_with(edit self, take book: Book) {
+  if edit @heat is some(heat) { heat.comparison = book.compare(heat.race) }
+  @book = book
 }
 
 pub fn Heat.strike(edit self, key: Char, now: Duration) {

@@ -63,6 +63,20 @@ pub fn read(file: Path) -> Saved {
   decode(contents) else fail NotABook {}
 }
 
+data Untouched {}
+
+// Whether a save looks likely to work. It goes as far as taking its turn, and changes nothing.
+pub fn is_writable(file: Path) -> Bool {
+  {
+    if io.exists(file) { _ = io.open_to_write(file, create: false) }
+    io.update(file, max_bytes, max_wait, _ => fail Untouched {})
+  } catch e {
+    return e is Untouched(_)
+  }
+
+  true
+}
+
 // Saves a race in the book as the file has it now, and returns that book, without the race. Games
 // take turns here, and the file is replaced whole or not at all.
 pub fn enter(file: Path, race: Race, next: Choice) -> Book {

@@ -1,4 +1,4 @@
-// type-without-running [--pace WPM] [--league club|county|olympic]
+// type-without-running [--pace WPM] [--league club|county|olympic] [--book FILE]
 //
 // A typing race that's judged like race walking.
 import cli
@@ -10,24 +10,32 @@ import ./app { App }
 import ./keyboard
 import ./league { League }
 import ./rivals { Pace }
+import ./saving { Place }
 import ./view
 
 // A typing race that's judged like race walking.
 data Options {
-  pace: Pace = 45,         // the rivals' speed in the first race, in words a minute
-  league: League = :club,  // how strict the judges are
+  pace: Pace?,      // the rivals' speed in the first race, in words a minute
+  league: League?,  // how strict the judges are
+  book: cli.File?,  // keep the record book in this file
 }
 
-Options is cli.Cli { pace as "--pace WPM", league as "--league" }
+Options is cli.Cli {
+  pace as "--pace WPM", league as "--league", book as "--book FILE"
+}
+
+// The rivals' pace for a new player.
+const first_pace = 45
 
 // How long the program has to finish after a signal such as SIGTERM.
 const time_to_stop = 5s
 
 // Takes over the terminal, runs the view until it ends, and then puts the terminal back.
-fn run_on_screen(edit app: App) -> ui.Ending {
+fn run_on_screen(edit app: App, place: Place?) -> ui.Ending {
   (ending, received) = terminal.full_screen(time_to_stop, screen => with ScreenIo = screen.io() {
     keyboard.run(edit app, (edit draft, now, edit provider) => with ui.View = edit provider {
       view.show(edit draft, now)
+      saving.save_result(edit draft, place)
     })
   })
 
@@ -36,10 +44,15 @@ fn run_on_screen(edit app: App) -> ui.Ending {
   ending
 }
 
-fn main() -> u8 {
+pub fn main() -> u8 {
   options = cli.read<Options>("type-without-running") catch e { return cli.report(e) }
-  var app = App { league: options.league, pace: options.pace }
-  ending = run_on_screen(edit app) catch e {
+  place = saving.place(options.book)
+  var app = App { pace: first_pace }
+  saving.open(edit app, place)
+  if options.league is some(league) { app.league = league }
+  if options.pace is some(pace) { app.pace = pace }
+
+  ending = run_on_screen(edit app, place) catch e {
     return io.report(1, "type-without-running: can't use the terminal: {e}")
   }
 

@@ -1,7 +1,7 @@
 // These tests run the real main on a fake terminal. Time is simulated, so waiting takes no time.
 import sim
 import sockets { FakeSignals }
-import system { FakeEnv, FakeLog, FakeStdin, FakeStdout }
+import system { FakeDisk, FakeEnv, FakeLog, FakeStdin, FakeStdout }
 import tasks
 import unix { FakeTerminal }
 import extra/tui
@@ -11,6 +11,7 @@ import ./race { Race }
 import ./typist
 
 with Env = FakeEnv.new(),
+  Fs, Disk, FileInfo, FileControl = FakeDisk.new(),
   Log = FakeLog.new(),
   Signals = FakeSignals.new(),
   Stdin = FakeStdin { input: [], stays_open: true },
@@ -141,7 +142,7 @@ test "keys are timed as they arrive, and the screen catches up, however slow the
   race = send_race(0s, gaps)
   var app = short_heat(0s)
   Stdin.after(2m, "\x03")
-  with Stdout = slowness.terminal() { _ = run_on_screen(edit app) }
+  with Stdout = slowness.terminal() { _ = run_on_screen(edit app, none) }
   expect app.heat?.race == race
   expect last_screen().text() == final_screen(app)
 }

@@ -23,7 +23,7 @@ const results_rows = 9
 const side_by_side_columns = 70
 
 // No letter does anything here, since a disqualified typist may not have looked up yet.
-pub fn show(edit heat: Heat) {
+pub fn show(edit heat: Heat, is_saving: Bool) {
   race = heat.race
   found = report.temptations(race)
   selected = found.get(heat.selected_word)
@@ -32,7 +32,7 @@ pub fn show(edit heat: Heat) {
       photo(race, temptation)
       heat.selected_word = word_list(race, found, heat.selected_word, :fixed(7))
     } else {
-      notes = remarks(race)
+      notes = remarks(race, is_saving)
       headline(race, notes)
       ui.with_size((columns, rows) => {
         is_wide = columns >= side_by_side_columns
@@ -83,7 +83,7 @@ fn headline(race: Race, notes: [Run]) {
 }
 
 // A line each, under the headline.
-fn remarks(race: Race) -> List<Run> {
+fn remarks(race: Race, is_saving: Bool) -> List<Run> {
   var lines = List<Run>()
   bars = record.bars(race)
   if race.status() == :finished and not bars.is_empty() {
@@ -93,6 +93,10 @@ fn remarks(race: Race) -> List<Run> {
 
   if race.status() == :finished and race.league.stricter() is some(league) {
     lines.push(Run { text: "{league.title} would have {second_opinion(race.rejudged(league))}" })
+  }
+
+  if not is_saving {
+    lines.push(Run { text: styles.not_saving, style: styles.alarm })
   }
 
   lines

@@ -47,3 +47,5 @@ pub fn ordinal(place: Int) -> Text {
 }
 
 expect [1, 2, 3, 7].map(ordinal) == ["1st", "2nd", "3rd", "7th"]
+
+pub const not_saving = "Results aren't being saved"

@@ -14,7 +14,7 @@ const pace_step = 5
 pub fn show(edit app: App, now: Duration) {
   if edit app.heat is some(heat) {
     if heat.is_report_due(now) {
-      report_view.show(edit heat)
+      report_view.show(edit heat, app.is_saving)
       if ui.is_pressed(:enter, help: "next race") { app.leave_heat() }
     } else {
       race_view.show(edit heat, now)
@@ -40,7 +40,7 @@ fn lobby(edit app: App, now: Duration) {
     ui.label("Tab  League   {app.league.title}", style: styles.strong)
     ui.label("↑ ↓  Passage  {passage.title}, {passage.text.size} steps", style: styles.strong)
     ui.label("← →  Rivals   about {app.pace} words a minute", style: styles.strong)
-    ui.label("")
+    ui.label(if app.is_saving { "" } else { styles.not_saving }, style: styles.alarm)
     ui.key_help()
   })
 

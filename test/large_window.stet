@@ -39,7 +39,8 @@ fn main() {
     input_permit: exec.any_input(),
   }
 
-  :started(child) = exec.start("{program} --league olympic", options) else panic("it didn't start")
+  :started(child) =
+    exec.start("{program} --league olympic --book book", options) else panic("it didn't start")
   terminal = Exec.stream(child, :input) else panic("it has no terminal")
   _ = read_until(terminal, "The Warm-Up")
   terminal.add("\r".bytes)

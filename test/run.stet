@@ -31,7 +31,8 @@ fn main() {
     input_permit: exec.any_input(),
   }
 
-  :started(child) = exec.start("{program} --league olympic", options) else panic("it didn't start")
+  :started(child) =
+    exec.start("{program} --league olympic --book book", options) else panic("it didn't start")
   terminal = Exec.stream(child, :input) else panic("it has no terminal")
   var screen = tui.Pane.new(80, 24, 0)
   wait_for(terminal, edit screen, "The Warm-Up")

@@ -1,0 +1,170 @@
+// Here each game is the real main, as a process on a simulated machine with one disk.
+import sim
+import extra/tui
+import server/scenarios { HostProcess, main_host, read_file_bytes, start_command, write_file }
+import ./main
+import ./typist { Script }
+
+fn on_a_machine(settings: [Str] = ["HOME=/home/pat"], scene: fn()) {
+  scenarios.run(main.main, autostart: false, settings: settings, () => {
+    sim.set_max_delay(0ms)
+    scene()
+  })
+}
+
+fn open_game(arguments: Str) -> HostProcess {
+  game = start_command(arguments, has_terminal: true)
+  scenarios.wait(1s)
+  game
+}
+
+// Whether the screen has this text, with one space for each run of blanks.
+fn shows(game: HostProcess, text: Str) -> Bool {
+  scenarios.wait(100ms)
+  var pane = tui.Pane.new(80, 24, 0)
+  _ = pane.push(game.terminal_output().bytes)
+  pane.frame(0).text().words().list().join(" ").contains(text)
+}
+
+// Starts a race from the lobby, and types all but its last key, which is due when this returns.
+fn race_to_last_key(game: HostProcess, script: Script) {
+  game.type_text("\r")
+  scenarios.wait(app.countdown)
+  keys = script.keys()
+  for index, (key, gap) in keys {
+    scenarios.wait(gap)
+    if index < keys.size - 1 { game.type_text("{key}") }
+  }
+}
+
+fn race_to_report(game: HostProcess, script: Script) {
+  race_to_last_key(game, script)
+  game.type_text(".")
+  scenarios.wait(2s)
+}
+
+fn saved_times() -> List<Int> {
+  saved = main_host().run_function(() => book_file.read("book") catch e { panic("{e}") })
+  saved.book.records.map((_, record) => record.hundredths)
+}
+
+const not_saving = "Results aren't being saved"
+
+test "the game reopens on the next race, even if it's stopped at the last key" with scenarios {
+  on_a_machine(() => {
+    game = open_game("--book book --league county --pace 5")
+    race_to_last_key(game, Script {})
+    game.type_text(".\x03")
+    expect game.wait_for_exit(1s) == 130 and saved_times() == [3280]
+
+    for (options, league, pace) in [
+      ("", "County", 57),
+      (" --league olympic --pace 80", "Olympic", 80),
+    ] {
+      again = open_game("--book book{options}")
+      expect shows(again, "League {league} ↑ ↓ Passage The Last Bus")
+      expect shows(again, "about {pace} words") and not shows(again, not_saving)
+    }
+  })
+}
+
+test "a signal waits for the save" with scenarios {
+  on_a_machine(() => {
+    game = open_game("--book book --pace 5")
+    race_to_last_key(game, Script { gap: 40ms })
+    scenarios.set_disk_fault(:slow(200ms))
+    game.type_text(".")
+    scenarios.wait(1ms)
+    game.signal(each(:term, :hup))
+    expect game.wait_for_exit(5s) is not none and saved_times() == [672]
+  })
+}
+
+test "a disqualification is saved, and giving up isn't" with scenarios {
+  on_a_machine(() => {
+    game = open_game("--book book --league olympic --pace 5")
+    game.type_text("\r")
+    scenarios.wait(4s)
+    game.type_text("Keep one\x1b")
+    scenarios.wait(1s)
+    expect shows(game, "League Olympic") and read_file_bytes("book") is none
+
+    race_to_report(game, typist.three_quick_keys(:olympic))
+    again = open_game("--book book")
+    expect shows(again, "League Olympic ↑ ↓ Passage The Warm-Up") and shows(again, "about 57 words")
+  })
+}
+
+test "the book is kept in the usual place" with scenarios {
+  (settings, folder) = each(
+    (["HOME=/home/pat", "XDG_DATA_HOME="], "/home/pat/.local/share"),
+    (["HOME=/home/pat", "XDG_DATA_HOME=/data"], "/data"),
+  )
+  on_a_machine(settings, () => {
+    game = open_game("")
+    expect not shows(game, not_saving)
+    race_to_report(game, Script { gap: 40ms })
+    expect read_file_bytes("{folder}/type-without-running/book") is not none
+    expect shows(open_game(""), "The Last Bus")
+  })
+}
+
+test "a file that isn't a book is left alone, and the game says so" with scenarios {
+  on_a_machine(() => {
+    race_to_report(open_game("--book good"), Script { gap: 40ms })
+    good = read_file_bytes("good") else panic("it wasn't saved")
+    contents = each(copy "eggs\nmilk\n".bytes, copy good[..good.size / 2])
+    write_file("book", contents)
+
+    game = open_game("--book book --pace 5")
+    expect shows(game, not_saving)
+    race_to_report(game, Script {})
+    expect shows(game, "YOU WON in 0:32.80") and shows(game, not_saving)
+    expect read_file_bytes("book") == contents
+  })
+}
+
+test "the lobby says from the start that there's nowhere to save" with scenarios {
+  on_a_machine([], () => {
+    write_file("folder/file", "")
+    game = open_game(each("", "--book missing/book", "--book folder", "--book folder/file/book"))
+    expect shows(game, not_saving)
+    race_to_report(game, Script { gap: 40ms })
+    expect shows(game, "YOU WON") and shows(game, not_saving)
+  })
+}
+
+test "a save that fails is reported until one works" with scenarios {
+  on_a_machine(() => {
+    game = open_game("--book book")
+    scenarios.set_disk_fault(:full)
+    race_to_report(game, Script { gap: 40ms })
+    expect shows(game, not_saving)
+    game.type_text("\r")
+    expect shows(game, "The Last Bus") and shows(game, not_saving)
+
+    scenarios.set_disk_fault(:ok)
+    race_to_report(game, Script { passage: 1, gap: 50ms })
+    expect not shows(game, not_saving) and saved_times() == [950]
+  })
+}
+
+test "a game that's killed as it saves leaves the old record or the new" with scenarios {
+  set_time_limit(120s)
+  on_a_machine(() => {
+    main_host().run_function(() => {
+      next = book_file.Choice { league: :club, passage: 0, pace: 5 }
+      _ = book_file.enter("book", Script {}.race(), next) catch e { panic("{e}") }
+    })
+
+    game = open_game("--book book")
+    game.resize(20, 5)  // Frames are most of the cost of each run.
+    race_to_last_key(game, Script { gap: 40ms })
+    simulate(() => {
+      game.type_text(".")
+      scenarios.wait(10ms)
+    })
+
+    expect saved_times() is [3280] | [672]
+  })
+}
