@@ -41,6 +41,10 @@ pub fn Book.new() -> Book {
 
 fn event_of(race: Race) -> Event { Event { league: race.league, passage: race.passage } }
 
+pub fn Book.best(self, league: League, passage: Str) -> Record? {
+  @records.get(Event { league, passage: passage.char_list() })
+}
+
 // How a race measures up to its record. It's none if the race can't set one.
 pub fn Book.compare(self, race: Race) -> Comparison? {
   (try record.of(race)).compare(@records.get(event_of(race)))

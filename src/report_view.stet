@@ -4,7 +4,7 @@ import extra/tui { Run }
 import ./app { Heat }
 import ./passage_view
 import ./race { Race }
-import ./record
+import ./record { Comparison }
 import ./report { Standing, Temptation }
 import ./rhythm { Stride }
 import ./styles
@@ -32,7 +32,7 @@ pub fn show(edit heat: Heat, is_saving: Bool) {
       photo(race, temptation)
       heat.selected_word = word_list(race, found, heat.selected_word, :fixed(7))
     } else {
-      notes = remarks(race, is_saving)
+      notes = remarks(race, heat.comparison, is_saving)
       headline(race, notes)
       ui.with_size((columns, rows) => {
         is_wide = columns >= side_by_side_columns
@@ -83,8 +83,10 @@ fn headline(race: Race, notes: [Run]) {
 }
 
 // A line each, under the headline.
-fn remarks(race: Race, is_saving: Bool) -> List<Run> {
+fn remarks(race: Race, comparison: Comparison?, is_saving: Bool) -> List<Run> {
   var lines = List<Run>()
+  if comparison is some(found) { lines.push(record_remark(found)) }
+
   bars = record.bars(race)
   if race.status() == :finished and not bars.is_empty() {
     reasons = bars.map(bar => bar.reason).join(", ")
@@ -101,6 +103,17 @@ fn remarks(race: Race, is_saving: Bool) -> List<Run> {
 
   lines
 }
+
+table record_remark(comparison: Comparison) -> Run {
+  :first          => Run { text: "You set a first record", style: styles.safe }
+  :beat(margin)   => Run { text: "You beat the record by {seconds(margin)}", style: styles.safe }
+  :equalled       => Run { text: "You equalled the record" }
+  :missed(margin) => Run { text: "You missed the record by {seconds(margin)}" }
+}
+
+fn seconds(hundredths: Int) -> Text { "{hundredths / 100}.{(hundredths % 100).zero_pad(2)} s" }
+
+expect [5, 163, 6100].map(seconds) == ["0.05 s", "1.63 s", "61.00 s"]
 
 fn second_opinion(race: Race) -> Text {
   if race.status() == :disqualified { return "disqualified you" }

@@ -1,7 +1,10 @@
 // Here each game is the real main, as a process on a simulated machine with one disk.
+import file_details
 import sim
+import tasks
 import extra/tui
 import server/scenarios { HostProcess, main_host, read_file_bytes, start_command, write_file }
+import ./book { Book }
 import ./main
 import ./typist { Script }
 
@@ -43,10 +46,11 @@ fn race_to_report(game: HostProcess, script: Script) {
   scenarios.wait(2s)
 }
 
-fn saved_times() -> List<Int> {
-  saved = main_host().run_function(() => book_file.read("book") catch e { panic("{e}") })
-  saved.book.records.map((_, record) => record.hundredths)
+fn saved_book() -> Book {
+  main_host().run_function(() => book_file.read("book") catch e { panic("{e}") }).book
 }
+
+fn saved_times() -> List<Int> { saved_book().records.map((_, record) => record.hundredths) }
 
 const not_saving = "Results aren't being saved"
 
@@ -65,6 +69,85 @@ test "the game reopens on the next race, even if it's stopped at the last key" w
       expect shows(again, "League {league} ↑ ↓ Passage The Last Bus")
       expect shows(again, "about {pace} words") and not shows(again, not_saving)
     }
+  })
+}
+
+test "the report compares each finish with the record, which the lobby shows" with scenarios {
+  on_a_machine(() => {
+    game = open_game("--book book")
+    expect shows(game, "Record none yet")
+    for (script, remark, best) in [
+      (Script {}, "You set a first record", "0:32.80, at 60 words"),
+      (Script { wait: 209ms }, "You equalled the record", "0:32.80, at 60 words"),
+      (Script { gap: 190ms }, "You beat the record by 1.63 s", "0:31.17, at 63 words"),
+      (Script {}, "You missed the record by 1.63 s", "0:31.17, at 63 words"),
+    ] {
+      race_to_report(game, script)
+      expect shows(game, "{remark} County would have found it clean")
+      game.type_text("\r")
+      expect shows(game, "Record none yet")
+      game.type_text("\x1b[A")
+      expect shows(game, "Record {best}")
+    }
+
+    game.type_text("\t")
+    expect shows(game, "Record none yet")
+  })
+}
+
+test "two games share a book" with scenarios {
+  on_a_machine(() => {
+    (first, second) = (open_game("--book book --pace 5"), open_game("--book book --pace 5"))
+    race_to_report(first, Script { gap: 190ms })
+    race_to_report(second, Script {})
+    expect shows(second, "You missed the record by 1.63 s")
+    second.type_text("\r")
+    race_to_report(second, Script { passage: 1 })
+
+    third = open_game("--book book")
+    third.type_text("\x1b[A")
+    expect shows(third, "The Last Bus") and shows(third, "Record 0:37.40")
+    third.type_text("\x1b[A")
+    expect shows(third, "The Warm-Up") and shows(third, "Record 0:31.17")
+  })
+}
+
+test "two games that finish at the same moment are both counted" with scenarios {
+  on_a_machine(() => {
+    games = [open_game("--book book --pace 5"), open_game("--book book --pace 5")]
+    _ = tasks.map(games, game => race_to_last_key(game, Script {
+      gap: 50ms,
+      odd_gaps: [(19, 1ms)],
+    }))
+
+    scenarios.set_disk_fault(:slow(100ms))
+    for game in games { game.type_text(".") }
+    scenarios.wait(5s)
+    expect games.count(game => shows(game, "You set a first record")) == 1
+    expect games.count(game => shows(game, "You equalled the record")) == 1
+    expect saved_book().weak_words() == [("the", 2)]
+  })
+}
+
+test "a book that's damaged while the game is open is left alone too" with scenarios {
+  on_a_machine(() => {
+    game = open_game("--book book")
+    write_file("book", "eggs")
+    race_to_report(game, Script { gap: 40ms })
+    expect shows(game, not_saving) and not shows(game, "record")
+    expect read_file_bytes("book") == copy "eggs".bytes
+  })
+}
+
+test "a book that may only be read is still there to race against" with scenarios {
+  on_a_machine(() => {
+    race_to_report(open_game("--book book"), Script { gap: 40ms })
+    main_host().run_function(() => file_details.chmod("book", 0o444) catch e { panic("{e}") })
+    game = open_game("--book book")
+    game.type_text("\x1b[A")
+    expect shows(game, "Record 0:06.72") and shows(game, not_saving)
+    race_to_report(game, Script { gap: 41ms })
+    expect shows(game, "You missed the record by 0.16 s") and shows(game, not_saving)
   })
 }
 

@@ -4,6 +4,7 @@ import ./app { App }
 import ./passages
 import ./race { Race }
 import ./race_view
+import ./record { Record }
 import ./styles
 import ./track_view
 import ./report_view
@@ -40,6 +41,7 @@ fn lobby(edit app: App, now: Duration) {
     ui.label("Tab  League   {app.league.title}", style: styles.strong)
     ui.label("↑ ↓  Passage  {passage.title}, {passage.text.size} steps", style: styles.strong)
     ui.label("← →  Rivals   about {app.pace} words a minute", style: styles.strong)
+    ui.label("     Record   {record_text(app.book.best(app.league, passage.text))}")
     ui.label(if app.is_saving { "" } else { styles.not_saving }, style: styles.alarm)
     ui.key_help()
   })
@@ -51,6 +53,11 @@ fn lobby(edit app: App, now: Duration) {
   if ui.is_pressed(:right) { app.change_pace(pace_step) }
   if ui.is_pressed(:enter, help: "start") { app.start(now) }
   if ui.is_pressed(:char('q'), help: "quit") { ui.quit() }
+}
+
+fn record_text(record: Record?) -> Text {
+  best = record else return "none yet"
+  "{styles.official_time(best.hundredths)}, at {best.speed} words a minute"
 }
 
 // A race that walks itself, over and over, to show how the light and the shadows move.

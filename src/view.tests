@@ -1,6 +1,7 @@
 // These play the game through a Session, which runs the view with no terminal.
 import extra/tui { Frame }
 import ./app { Heat, countdown, final_pause }
+import ./book { Book }
 import ./league { League }
 import ./report
 import ./rivals { Pace }
@@ -476,6 +477,8 @@ test "the report shows each of its words and verdicts in any window" (
   race = typist.ragged_race(passages.all[Int(seed) % passages.all.size].text, pace, seed, league)
   var player = watching(race, final_pause)
   player.session.resize(size)
+  player.app.compare_with(Book.new())
+  player.app.is_saving = false  // With that, the report has all the remarks that it can.
   if shows_photo { player.press("\t") }
   for line in report.temptations(race) {
     // The longest verdict takes a window of 50 columns. Its start is enough to tell what it is.
