@@ -34,6 +34,7 @@ pub data App {
   heat: Heat? = none,       // There's none in the lobby.
   book: Book = Book.new(),  // as this game last read or saved it
   is_saving: Bool = true,
+  shows_book: Bool = false,
 }
 
 pub fn App.choose(edit self, choice: Choice) {

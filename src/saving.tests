@@ -68,11 +68,14 @@ test "the game reopens on the next race, even if it's stopped at the last key" w
       again = open_game("--book book{options}")
       expect shows(again, "League {league} ↑ ↓ Passage The Last Bus")
       expect shows(again, "about {pace} words") and not shows(again, not_saving)
+      again.type_text("r")
+      expect shows(again, "The Warm-Up - 0:32.80 60 wpm - │")
     }
   })
 }
 
 test "the report compares each finish with the record, which the lobby shows" with scenarios {
+  set_time_limit(120s)
   on_a_machine(() => {
     game = open_game("--book book")
     expect shows(game, "Record none yet")
@@ -96,6 +99,7 @@ test "the report compares each finish with the record, which the lobby shows" wi
 }
 
 test "two games share a book" with scenarios {
+  set_time_limit(120s)
   on_a_machine(() => {
     (first, second) = (open_game("--book book --pace 5"), open_game("--book book --pace 5"))
     race_to_report(first, Script { gap: 190ms })

@@ -1,6 +1,7 @@
 // Chooses the screen, and draws the lobby.
 import extra/term_ui as ui
 import ./app { App }
+import ./book_view
 import ./passages
 import ./race { Race }
 import ./race_view
@@ -22,6 +23,13 @@ pub fn show(edit app: App, now: Duration) {
     }
 
     if ui.is_pressed(:escape) { app.leave_heat() }
+  } else if app.shows_book {
+    ui.column(height: :fill, padding: (1, 0), () => {
+      book_view.show(app.book)
+      ui.key_help()
+    })
+
+    if ui.is_pressed(:enter, help: "back") or ui.is_pressed(:escape) { app.shows_book = false }
   } else {
     lobby(edit app, now)
   }
@@ -52,6 +60,7 @@ fn lobby(edit app: App, now: Duration) {
   if ui.is_pressed(:left) { app.change_pace(-pace_step) }
   if ui.is_pressed(:right) { app.change_pace(pace_step) }
   if ui.is_pressed(:enter, help: "start") { app.start(now) }
+  if ui.is_pressed(:char('r'), help: "record book") { app.shows_book = true }
   if ui.is_pressed(:char('q'), help: "quit") { ui.quit() }
 }
 

@@ -500,6 +500,41 @@ test "the longest word of any passage fits in the report" {
   expect player.screen_words().contains("│ {word} 1 ")
 }
 
+test "r opens the book, and Esc or Enter only closes it" {
+  var player = in_lobby(40)
+  before = player.app
+  player.press("r")
+  expect player.screen_words().contains("Closing Time - - - │")
+  expect player.screen().contains("None yet.")
+  player.press(each("\r", "\x1b"))
+  expect player.app == before
+}
+
+test "a full book fits the screen, with each record in its place" {
+  var player = in_lobby(40), rows = List<Text>()
+  for number, passage in passages.all {
+    var row = "│ {passage.title}"
+    for league in League.all {
+      // The last league's times run to hours.
+      gap = [50ms, 200ms, 30s][Int(league)]
+      race = Script { league, passage: number, gap, odd_gaps: [(30, 0s), (90, 0s)] }.race()
+      player.app.book.enter(race)
+      speed = report.words_per_minute(race.steps, race.last_time()) else panic("it took no time")
+      row.add(" {styles.result_time(race.last_time())} {speed} wpm")
+    }
+
+    rows.push(row)
+  }
+
+  words = player.app.book.weak_words()
+  player.press("r")
+  screen = player.screen_words()
+  expect screen.contains("│ Club County Olympic │") and screen.contains(rows.join(" │ "))
+  expect words.size == 10
+  expect screen.contains(words.map(((word, count)) => "│ {word} {count} races │").join(" "))
+  expect screen.ends_with("enter back") and not screen.contains("…")
+}
+
 // All but Enter and Esc, which leave the report.
 table LateKey | bytes: Str {
   letter      | "e"
@@ -537,5 +572,6 @@ test "every screen can be drawn at any size" (columns: u8, rows: u8) {
     session = ui.Session.new((Int(columns), Int(rows)))
     var player = Player { app: App { pace: 5, heat }, session }
     _ = player.frame()
+    player.press("r")
   }
 }
