@@ -46,7 +46,6 @@ fn scoreboard(race: Race, time: Duration) {
     ui.label("{race.passage.size - race.steps} to go", align: :right, width: :fixed(9))
     if report.words_per_minute(race.steps, time) is some(speed) { ui.label("{speed} wpm") }
     ui.spacer()
-    ui.label(race.league.title)
     if race.status() == :walking { ui.label("Esc give up", style: styles.muted) }
   })
 }

@@ -111,6 +111,8 @@ fn warning_cards(race: Race) {
         ui.label("[ ]", style: styles.muted)
       }
     }
+
+    ui.label("in {race.league.title}")
   })
 }
 

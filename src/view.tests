@@ -91,7 +91,8 @@ test "the race and the report name the league, which Tab can't change once it ha
   (league, name) = each((League.club, "Club"), (:county, "County"), (:olympic, "Olympic"))
   var player = at_the_gun(5, league)
   player.press("\t")
-  expect player.screen().lines()[0].contains(name)
+  player.session.resize(each((80, 24), (44, 12)))
+  expect player.screen().contains("Warnings [ ] [ ] [ ] in {name}")
   player.walk_to(164)
   player.wait(final_pause)
   expect player.screen().contains("{name}: YOU WON") and player.app.league == league
