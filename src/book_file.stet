@@ -1,6 +1,7 @@
 // The file that holds the book.
 import bytes { Bytes }
 import crc
+import file_details
 import io
 import ./book { Book, adds_only, keeps_records }
 import ./league { League }
@@ -59,7 +60,12 @@ fn with_race(contents: [u8], race: Race, next: Choice) -> List<u8> {
 }
 
 pub fn read(file: Path) -> Saved {
-  contents = io.read(file, max_bytes) catch io.Error { reason: :missing, .. } { [] }
+  // Reading a pipe could wait forever.
+  contents = file_details.open_regular_file(file)
+      .read_all(max_bytes) catch io.Error { reason: :missing, .. } {
+    []
+  }
+
   decode(contents) else fail NotABook {}
 }
 

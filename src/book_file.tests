@@ -1,3 +1,4 @@
+import file_details
 import sim
 import system { FakeDisk }
 import tasks
@@ -47,6 +48,11 @@ test "a file that isn't a book is left as it is" (contents: List<u8>) {
   expect read("book") fails NotABook {}
   expect enter("book", finish(200ms), choice) fails NotABook {}
   expect Fs.files["book"] == contents + [0]
+}
+
+test "a pipe isn't read" {
+  file_details.make_pipe("book", 0o600)
+  expect read("book") fails io.Error { reason: :not_file, .. }
 }
 
 test "games that save at the same time lose nothing" {
