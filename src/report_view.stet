@@ -85,7 +85,7 @@ fn headline(race: Race, notes: [Run]) {
 // A line each, under the headline.
 fn remarks(race: Race, comparison: Comparison?, is_saving: Bool) -> List<Run> {
   var lines = List<Run>()
-  if comparison is some(found) { lines.push(record_remark(found)) }
+  if comparison is some(found) { lines.push(record_remark(found, is_saving)) }
 
   bars = record.bars(race)
   if race.status() == :finished and not bars.is_empty() {
@@ -104,11 +104,13 @@ fn remarks(race: Race, comparison: Comparison?, is_saving: Bool) -> List<Run> {
   lines
 }
 
-table record_remark(comparison: Comparison) -> Run {
-  :first          => Run { text: "You set a first record", style: styles.safe }
-  :beat(margin)   => Run { text: "You beat the record by {seconds(margin)}", style: styles.safe }
-  :equalled       => Run { text: "You equalled the record" }
-  :missed(margin) => Run { text: "You missed the record by {seconds(margin)}" }
+table record_remark(comparison: Comparison, is_saved: Bool) -> Run {
+  :first          | false => Run { text: "That would have been a first record" }
+  :beat(margin)   | false => Run { text: "That would beat the record by {seconds(margin)}" }
+  :first          | true  => Run { text: "You set a first record", style: styles.safe }
+  :beat(margin)   | true  => Run { text: "You beat the record by {seconds(margin)}", style: styles.safe }
+  :equalled       | _     => Run { text: "You equalled the record" }
+  :missed(margin) | _     => Run { text: "You missed the record by {seconds(margin)}" }
 }
 
 fn seconds(hundredths: Int) -> Text { "{hundredths / 100}.{(hundredths % 100).zero_pad(2)} s" }

@@ -150,8 +150,10 @@ test "a book that may only be read is still there to race against" with scenario
     game = open_game("--book book")
     game.type_text("\x1b[A")
     expect shows(game, "Record 0:06.72") and shows(game, not_saving)
-    race_to_report(game, Script { gap: 41ms })
-    expect shows(game, "You missed the record by 0.16 s") and shows(game, not_saving)
+    (gap, remark) =
+      each((41ms, "You missed the record by 0.16 s"), (39ms, "would beat the record by 0.17 s"))
+    race_to_report(game, Script { gap })
+    expect shows(game, remark) and shows(game, not_saving) and saved_times() == [672]
   })
 }
 
@@ -226,7 +228,7 @@ test "a save that fails is reported until one works" with scenarios {
     game = open_game("--book book")
     scenarios.set_disk_fault(:full)
     race_to_report(game, Script { gap: 40ms })
-    expect shows(game, not_saving)
+    expect shows(game, not_saving) and shows(game, "That would have been a first record")
     game.type_text("\r")
     expect shows(game, "The Last Bus") and shows(game, not_saving)
 
