@@ -47,10 +47,12 @@ fn decode(contents: [u8]) -> Saved? {
 fn with_race(contents: [u8], race: Race, next: Choice) -> List<u8> {
   claim fails == (decode(contents) is none)
   claim if succeeds {
-    decode(contents) is some(before)
-      and decode(result) is some(after)
-      and keeps_records(before.book, after.book)
-      and adds_only(race, before.book, after.book)
+    if decode(result) returns found {
+      decode(contents) is some(before)
+        and found is some(after)
+        and keeps_records(before.book, after.book)
+        and adds_only(race, before.book, after.book)
+    }
   }
 
   var saved = decode(contents) else fail NotABook {}
