@@ -53,9 +53,12 @@ fn main() {
 
   terminal.add("it.".bytes)
   wait_for(terminal, edit screen, "YOU WON")
+  wait_for(terminal, edit screen, "You set a first record")
   terminal.add("\x1b[F".bytes)
   wait_for(terminal, edit screen, "WARNED by judge 5")
   wait_for(terminal, edit screen, "│ it 2 ")
+  terminal.add("\rr".bytes)
+  wait_for(terminal, edit screen, "│ it 1 race ")
   terminal.add("\rq".bytes)
 
   // Read to the end, since it can't end while the terminal's buffer is full.
