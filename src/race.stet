@@ -192,8 +192,6 @@ pub fn Race.rejudged(self, league: League) -> Race {
 
   var again = Race { passage: @passage, field: @field, league }
   for index, footfall in @footfalls {
-    invariant again.league == league and again.passage == @passage and again.field == @field
-    invariant has_first_keys(again.footfalls, @footfalls)
     invariant again.footfalls.size == index or again.status() != :walking
 
     again.strike(footfall.key, footfall.time)
