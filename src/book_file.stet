@@ -12,9 +12,10 @@ import ./rivals { Pace }
 // What the lobby offers.
 pub data Choice { league: League, passage: passages.Number, pace: Pace }
 
-// A new book has no `next`.
 pub data Saved { book: Book, next: Choice? }
 pub Saved is Bytes { is_saved = true }
+
+fn Saved.new() -> Saved { Saved { book: Book.new(), next: none } }
 
 // Without the checksum, one damaged byte could read as a time that nobody made.
 data Sealed { checksum: u32, saved: List<u8> }
@@ -36,7 +37,7 @@ fn encode(saved: Saved) -> List<u8> {
 }
 
 fn decode(contents: [u8]) -> Saved? {
-  if contents.is_empty() { return Saved { book: Book.new(), next: none } }
+  if contents.is_empty() { return Saved.new() }
 
   sealed = try bytes.try_decode<Sealed>(contents)
   if sealed.checksum != crc.crc32(0, sealed.saved) { return none }
@@ -63,12 +64,11 @@ fn with_race(contents: [u8], race: Race, next: Choice) -> List<u8> {
 
 pub fn read(file: Path) -> Saved {
   // Reading a pipe could wait forever.
-  contents = file_details.open_regular_file(file)
-      .read_all(max_bytes) catch io.Error { reason: :missing, .. } {
-    []
+  opened = file_details.open_regular_file(file) catch io.Error { reason: :missing, .. } {
+    return Saved.new()
   }
 
-  decode(contents) else fail NotABook {}
+  decode(opened.read_all(max_bytes)) else fail NotABook {}
 }
 
 data Untouched {}
