@@ -1,5 +1,11 @@
 # Notes
 
+## Open question
+Should the key that ends a Tab pause be judged by the race clock alone? It's a footfall at the time
+where the clock stopped. So if a steady typist pressed Tab just after a key, the next would look rushed,
+however long they'd been away, and could disqualify them. That would break rule 4. For now the key keeps
+that time, but it's a burst only if it's still too fast with the pause added to its gap.
+
 ## Rules that must always hold
 Each holds in all three leagues.
 
@@ -17,6 +23,8 @@ Each holds in all three leagues.
     replaced by a faster one, even if a game is killed while saving.
 11. Two games that share a book never lose each other's records or counts.
 12. A file that the game can't read as a book is never changed.
+13. Time spent paused never counts in my time or my words a minute, and no rival moves during it.
+14. A race in which I paused never sets a record.
 
 ## Other rules
 - The gun goes three seconds after Enter, and keys before it are ignored.
@@ -31,13 +39,19 @@ Each holds in all three leagues.
   up becomes the new rhythm after five keys.
 - Every keystroke is a footfall, so a wrong key can be a burst, and helps to set the rhythm.
 - A race has no top speed.
-- Ctrl-Z stops the clock and the rivals until the game is resumed.
+- Ctrl-Z stops the clock and the rivals until the game is resumed. A race that Tab paused stays paused.
+- Tab pauses from the gun to the end of the race, and the screen offers it only while it would. The next
+  character ends the pause, as a footfall at the time where the clock stopped. Esc, Ctrl-C and Ctrl-Z
+  still work in a pause, and nothing else does.
+- Time spent paused is no part of the rhythm that later keys are held to.
+- "PAUSED: type to go on" takes the place of the line that says who's watching.
 - Keys are timed as they arrive, in a window of any size. If they come faster than the game can draw
   them, the screen falls behind, and catches up.
 - Capitals and punctuation have to match. Backspace, other keys that aren't characters, and anything
   that the terminal marks as a paste aren't footfalls.
 - A keystroke is judged where the walker stood as it was struck.
-- A burst is announced for two seconds, or until the next. Only another warning replaces a warning.
+- A burst is announced for two seconds of the race clock, or until the next. Only another warning
+  replaces a warning.
 - A third warning on the last key disqualifies. A dead heat goes to the player.
 - Rivals aren't judged, and don't get in each other's way. They leave the track as they finish.
 - A rushed space or punctuation mark is reported with the word before it, and a rushed wrong key with
@@ -51,9 +65,10 @@ Each holds in all three leagues.
   frames are skipped until it catches up.
 - The report and the book show hundredths of a second, cut and not rounded, and records are compared
   by those. A tie leaves the old record. The race's own clock shows tenths.
-- A finish sets no record if I pressed Ctrl-Z between the gun and my last key, if more than one
+- A finish sets no record if I pressed Tab or Ctrl-Z between the gun and my last key, if more than one
   keystroke in ten was wrong, or if the report shows over 300 words a minute. The report gives every
-  reason that applies. Ctrl-Z counts even where the game can't be suspended.
+  reason that applies, with one "paused" for either key or both. Ctrl-Z counts even where the game can't
+  be suspended.
 - A record belongs to the passage's exact text, so a passage that's reworded starts with none.
 - A word counts once for each finish or disqualification in which it tempted me, in lower case.
 - The book is saved as a race ends, with the league, passage and pace that the lobby will offer next.
