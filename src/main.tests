@@ -241,5 +241,5 @@ test "Ctrl-Z counts against a race only between the gun and the last key" {
   _ = run_slowly(edit app, each(0ms, 40ms))
   screen = final_screen(app)
   expect screen.contains("YOU WON in 0:02.40")
-  expect screen.contains("No record: paused by Ctrl-Z") == counts
+  expect screen.lines().any(line => line.trim() == "No record: paused") == counts
 }

@@ -7,7 +7,7 @@ const top_speed = 300
 
 // Why a finish sets no record.
 pub table Bar | reason: Str {
-  paused      | "paused by Ctrl-Z"
+  paused      | "paused"
   inaccurate  | "over 1 key in 10 wrong"
   too_fast    | "over 300 words a minute"
 }

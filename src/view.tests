@@ -381,7 +381,7 @@ test "the report has room for every reason at once" {
   player.press(passages.all[0].text)
   player.wait(final_pause)
   expect player.screen()
-    .contains("No record: paused by Ctrl-Z, over 1 key in 10 wrong, over 300 words a minute")
+    .contains("No record: paused, over 1 key in 10 wrong, over 300 words a minute")
 }
 
 table Tempo | gap: Duration {
