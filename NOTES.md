@@ -44,7 +44,8 @@ Each holds in all three leagues.
   character ends the pause, as a footfall at the time where the clock stopped. Esc, Ctrl-C and Ctrl-Z
   still work in a pause, and nothing else does.
 - Time spent paused is no part of the rhythm that later keys are held to.
-- "PAUSED: type to go on" takes the place of the line that says who's watching.
+- "PAUSED: type to go on" takes the place of the line that says who's watching. In a window of under 70
+  columns, the race doesn't mention Tab, to leave room for the clock.
 - Keys are timed as they arrive, in a window of any size. If they come faster than the game can draw
   them, the screen falls behind, and catches up.
 - Capitals and punctuation have to match. Backspace, other keys that aren't characters, and anything

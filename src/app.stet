@@ -20,8 +20,9 @@ const rematch_percent = 95
 
 pub data Heat {
   race: Race,
-  gun: Duration,            // when the race starts, by the program's clock
-  selected_word: Size = 0,  // a row of the report
+  gun: Duration,                // the start, by the program's clock. Each pause moves it on.
+  paused_at: Duration? = none,  // when Tab stopped the race, if it's still stopped
+  selected_word: Size = 0,      // a row of the report
   shows_photo: Bool = false,
   is_result_taken: Bool = false,
   comparison: Comparison? = none,  // with the record as it stood when the race ended
@@ -90,15 +91,16 @@ pub fn App.compare_with(edit self, take book: Book) {
   @book = book
 }
 
+// Any character ends a pause, and is struck where the clock stopped.
 pub fn Heat.strike(edit self, key: Char, now: Duration) {
-  claim @gun == old @gun
-    and @race.passage == (old @race).passage
+  claim @paused_at is none and @gun == old @gun + (now - (old @paused_at else now))
+  claim @race.passage == (old @race).passage
     and @race.field == (old @race).field
     and @race.league == (old @race).league
 
   // Each key is one footfall, timed from the gun.
   claim if now < @gun or (old @race).status() != :walking {
-    identical(self, old self)
+    identical(self, Heat { ..old self, gun: @gun, paused_at: none })
   } else {
     @race.footfalls.last() is some(last)
       and @race.footfalls == (old @race).footfalls + [last]
@@ -106,14 +108,27 @@ pub fn Heat.strike(edit self, key: Char, now: Duration) {
       and last.time == now - @gun
   }
 
+  if @paused_at.take() is some(since) { @gun += now - since }
   @race.strike(key, now - @gun)
 }
 
-pub fn Heat.pause(edit self, now: Duration) { @race.pause(now - @gun) }
+// Whether it's between the gun and the end of the race, and not paused.
+pub fn Heat.is_running(self, now: Duration) -> Bool {
+  now >= @gun and @race.status() == :walking and @paused_at is none
+}
 
-// The race clock. It's negative during the countdown, and stops at the end.
+// Stops the clock, and so the rivals, until the next character.
+pub fn Heat.pause(edit self, now: Duration) {
+  if not @is_running(now) { return }
+  @paused_at = now
+  @note_pause(now)
+}
+
+pub fn Heat.note_pause(edit self, now: Duration) { @race.pause(now - @gun) }
+
+// The race clock. It's negative during the countdown, and stops in a pause and at the end.
 pub fn Heat.time(self, now: Duration) -> Duration {
-  if @race.status() == :walking { now - @gun } else { @race.last_time() }
+  if @race.status() == :walking { (@paused_at else now) - @gun } else { @race.last_time() }
 }
 
 pub fn Heat.is_report_due(self, now: Duration) -> Bool {

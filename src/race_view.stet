@@ -11,6 +11,9 @@ import ./track_view
 // How often the rivals and the clock are redrawn.
 const frame_time = 50ms
 
+// In a narrower window, the hint about Tab would crowd out the clock.
+const min_columns_for_tab = 68
+
 pub fn show(edit heat: Heat, now: Duration) {
   _ = ui.every("frame", frame_time)
 
@@ -18,7 +21,8 @@ pub fn show(edit heat: Heat, now: Duration) {
   var took_key = false
   ui.intercept_keys(event => {
     // Ctrl-Z is only noted here, and goes on to suspend the game.
-    if event is :key(:char('z'), :ctrl) { heat.pause(now) }
+    if event is :key(:char('z'), :ctrl) { heat.note_pause(now) }
+    if event is :key(:tab, :plain) { heat.pause(now) }
 
     :key(:char(key), :plain) = event else return false
     heat.strike(key, now)
@@ -32,20 +36,24 @@ pub fn show(edit heat: Heat, now: Duration) {
   race = heat.race
   time = heat.time(now)
   ui.column(padding: (1, 0), () => {
-    scoreboard(race, max(time, 0s))
+    ui.with_size(height: :fixed(1), (columns, _) => {
+      scoreboard(race, max(time, 0s), heat.is_running(now) and columns >= min_columns_for_tab)
+    })
+
     track_view.show(race, race.steps, time)
-    stride_view.show(race, time)
+    stride_view.show(race, time, heat.paused_at is not none)
     passage_view.prompt(race)
   })
 }
 
-fn scoreboard(race: Race, time: Duration) {
+fn scoreboard(race: Race, time: Duration, offers_tab: Bool) {
   ui.row(gap: 3, padding: (1, 0), () => {
     ui.label(styles.stopwatch(time), style: styles.strong)
     ui.label(report.place_at(race, time).map(styles.ordinal) else "DQ", style: styles.strong)
     ui.label("{race.passage.size - race.steps} to go", align: :right, width: :fixed(9))
     if report.words_per_minute(race.steps, time) is some(speed) { ui.label("{speed} wpm") }
     ui.spacer()
+    if offers_tab { ui.label("Tab pause", style: styles.muted) }
     if race.status() == :walking { ui.label("Esc give up", style: styles.muted) }
   })
 }

@@ -16,14 +16,19 @@ const min_columns_for_chart = 70
 // How long a burst stays in the news.
 const news_time = 2s
 
-pub fn show(race: Race, time: Duration) {
+pub fn show(race: Race, time: Duration, is_paused: Bool) {
   ui.with_size(height: :fixed(height), (columns, _) => {
     ui.row(gap: 2, padding: (1, 0), () => {
       ui.canvas(width: :fixed(5), (edit frame) => draw_figure(edit frame, race))
       if columns >= min_columns_for_chart { chart(race) }
       ui.column(width: :fill, () => {
         warning_cards(race)
-        exposure_label(race, time)
+        if is_paused {
+          ui.label("PAUSED: type to go on", style: styles.caution)
+        } else {
+          exposure_label(race, time)
+        }
+
         news(race, time)
       })
     })
