@@ -106,10 +106,12 @@ pub fn Heat.strike(edit self, key: Char, now: Duration) {
       and @race.footfalls == (old @race).footfalls + [last]
       and last.key == key
       and last.time == now - @gun
+      and last.stride.rest == now - (old @paused_at else now)
   }
 
-  if @paused_at.take() is some(since) { @gun += now - since }
-  @race.strike(key, now - @gun)
+  rest = now - (@paused_at.take() else now)
+  @gun += rest
+  @race.strike(key, now - @gun, rest)
 }
 
 // Whether it's between the gun and the end of the race, and not paused.

@@ -1,6 +1,6 @@
 // One race and its rules. There's no clock here: the caller gives each time, counted from the gun.
 import ./league { League }
-import ./rhythm { Stride }
+import ./rhythm { Rest, Stride }
 import ./rivals { Field, Pace }
 import ./sight
 import ./track { Judge }
@@ -55,17 +55,23 @@ pub type Race {
   claim every i in 0..@warnings.size {
     every j in 0..i { @warnings[i].judge != @warnings[j].judge }
   }
-  // Each footfall is timed from the one before, and is a burst just when it outruns the last nine.
+  // Each footfall is timed from the one before, and is a burst just when it outruns the last nine,
+  // even with its rest counted.
   claim every i, footfall in @footfalls {
     footfall.stride.gap == gap_before(@footfalls, i)
       and footfall.stride.league == @league
       and footfall.stride.is_burst()
-        == rhythm.outruns(footfall.stride.gap, gaps_before(@footfalls, i), @league)
+        == rhythm.outruns(real_gap_before(@footfalls, i), gaps_before(@footfalls, i), @league)
   }
 
 // The time from the footfall before this one, or from the gun.
 pub spec fn gap_before(footfalls: [Footfall], index: Int) -> Duration {
   (footfalls.get(index)?.time else 0s) - (footfalls.get(index - 1)?.time else 0s)
+}
+
+// The same, with any time for which Tab had stopped the clock.
+pub spec fn real_gap_before(footfalls: [Footfall], index: Int) -> Duration {
+  gap_before(footfalls, index) + (footfalls.get(index)?.stride.rest else 0s)
 }
 
 // The last nine gaps between the footfalls that lead up to this one.
@@ -125,7 +131,7 @@ fn Race.recent_gaps(self) -> List<Duration> {
 }
 
 // Records a keystroke and has it judged. A wrong key is a footfall too, but on the spot.
-pub fn Race.strike(edit self, key: Char, time: Duration) {
+pub fn Race.strike(edit self, key: Char, time: Duration, rest: Rest = 0s) {
   spec counts = time >= 0s and (old self).status() == :walking
 
   claim never panics
@@ -145,8 +151,9 @@ pub fn Race.strike(edit self, key: Char, time: Duration) {
       and footfall.time == time
       and footfall.at == old @steps
       and footfall.stride.gap == time - (old self).last_time()
+      and footfall.stride.rest == rest
       and footfall.stride.is_burst() == rhythm.outruns(
-        footfall.stride.gap,
+        footfall.stride.gap + rest,
         gaps_before(old @footfalls, old @footfalls.size),
         @league,
       )
@@ -162,7 +169,7 @@ pub fn Race.strike(edit self, key: Char, time: Duration) {
 
   if time < 0s or @status() != :walking { return }
 
-  stride = rhythm.measure(time - @last_time(), @recent_gaps(), @league)
+  stride = rhythm.measure(time - @last_time(), @recent_gaps(), @league, rest)
   footfall = Footfall { key, time, at: @steps, stride }
   @footfalls.push(footfall)
   if key == @passage[@steps] { @steps += 1 }
@@ -194,16 +201,18 @@ pub fn Race.rejudged(self, league: League) -> Race {
   for index, footfall in @footfalls {
     invariant again.footfalls.size == index or again.status() != :walking
 
-    again.strike(footfall.key, footfall.time)
+    again.strike(footfall.key, footfall.time, footfall.stride.rest)
   }
 
   again
 }
 
-// Whether `part` has the keys that `whole` begins with, at the same times.
+// Whether `part` has the keys that `whole` begins with, at the same times and after the same rests.
 spec fn has_first_keys(part: [Footfall], whole: [Footfall]) -> Bool {
   part.size <= whole.size and every i, footfall in part {
-    footfall.key == whole[i].key and footfall.time == whole[i].time
+    footfall.key == whole[i].key
+      and footfall.time == whole[i].time
+      and footfall.stride.rest == whole[i].stride.rest
   }
 }
 
@@ -215,6 +224,7 @@ pub proof fn the_wait_changes_no_burst(prompt: Race, late: Race) {
   require late.league == prompt.league
   require every i in 1..keys {
     gap_before(late.footfalls, i) == gap_before(prompt.footfalls, i)
+      and late.footfalls[i].stride.rest == prompt.footfalls[i].stride.rest
   }
 
   claim every i in 0..keys {
@@ -230,6 +240,7 @@ pub proof fn easier_leagues_allow_more(strict: Race, easy: Race) {
   require easy.league == :club or strict.league == :olympic or easy.league == strict.league
   require every i in 1..keys {
     gap_before(easy.footfalls, i) == gap_before(strict.footfalls, i)
+      and easy.footfalls[i].stride.rest == strict.footfalls[i].stride.rest
       and gap_before(easy.footfalls, i) >= 0s
   }
 
@@ -239,10 +250,11 @@ pub proof fn easier_leagues_allow_more(strict: Race, easy: Race) {
 }
 
 // A walker whose keys are from one to two beats apart never runs, and is never warned. They may
-// start as late as they like, and pause for any time, twice in every nine gaps.
+// start as late as they like, and pause for any time, twice in every nine gaps. It doesn't matter
+// how soon after a key they press Tab.
 pub proof fn steady_races_are_clean(race: Race, beat: Duration) {
   require every i in 1..race.footfalls.size {
-    gap_before(race.footfalls, i) >= beat
+    real_gap_before(race.footfalls, i) >= beat
       and gaps_before(race.footfalls, i).count(gap => gap > beat * 2) <= 2
   }
 
@@ -253,7 +265,7 @@ pub proof fn steady_races_are_clean(race: Race, beat: Duration) {
 // The same from the keys' times alone, for a walker who starts when they like and pauses twice.
 pub proof fn two_pauses_are_legal(race: Race, beat: Duration, a: Int, b: Int) {
   require every i in 1..race.footfalls.size {
-    race.footfalls[i].time - race.footfalls[i - 1].time >= beat
+    race.footfalls[i].time - race.footfalls[i - 1].time + race.footfalls[i].stride.rest >= beat
       and (i == a or i == b or race.footfalls[i].time - race.footfalls[i - 1].time <= beat * 2)
   }
 

@@ -7,11 +7,17 @@ pub const window = 9
 // A rhythm takes this many gaps to establish. Until then, nothing counts as running.
 const warm_up = 5
 
-// One keystroke's timing: the gap since the one before, the usual gap at that moment, and the
-// league whose limit it's held to.
-pub data Stride { gap: Duration, beat: Duration?, league: League }
+// How long the race clock stood still between two keys.
+pub type Rest = Duration where it >= 0s
 
-pub fn Stride.is_burst(self) -> Bool { @beat is some(beat) and @gap * @league.limit < beat }
+// One keystroke's timing: the gap since the one before by the race clock, the usual gap at that
+// moment, and the league whose limit it's held to.
+pub data Stride { gap: Duration, beat: Duration?, league: League, rest: Rest = 0s }
+
+// Without the rest, a Tab that came soon after one key would make the next look rushed.
+pub fn Stride.is_burst(self) -> Bool {
+  @beat is some(beat) and (@gap + @rest) * @league.limit < beat
+}
 
 // The median gap. A mean would let one pause make all the ordinary keys after it look like a
 // sprint. Of two middle gaps this takes the shorter, which favors the walker.
@@ -21,12 +27,12 @@ fn beat_of(recent: [Duration]) -> Duration? {
 }
 
 // Measures a gap against the `recent` ones before it.
-pub fn measure(gap: Duration, recent: [Duration], league: League) -> Stride {
-  claim result.gap == gap and result.league == league
-  claim result.is_burst() == outruns(gap, recent, league)
+pub fn measure(gap: Duration, recent: [Duration], league: League, rest: Rest = 0s) -> Stride {
+  claim result.gap == gap and result.league == league and result.rest == rest
+  claim result.is_burst() == outruns(gap + rest, recent, league)
 
-  proof splits_at_median(recent.sorted(), gap * league.limit)
-  Stride { gap, beat: beat_of(recent), league }
+  proof splits_at_median(recent.sorted(), (gap + rest) * league.limit)
+  Stride { gap, beat: beat_of(recent), league, rest }
 }
 
 // The rule, with no median: most of the recent gaps were more than four, three or two times as long

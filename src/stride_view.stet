@@ -84,7 +84,8 @@ fn bar_eighths(stride: Stride) -> Int {
   beat = stride.beat else return 8
   if stride.gap <= 0s { return 8 }
 
-  eighths = max(beat * 8 / stride.gap, 1)
+  // After a pause, a legal key's gap may be shorter than the league's limit.
+  eighths = (beat * 8 / stride.gap).clamp(1, 8 * stride.league.limit)
   if eighths <= 8 { eighths } else { 8 + (eighths - 8) / (stride.league.limit - 1) }
 }
 

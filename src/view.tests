@@ -471,6 +471,40 @@ test "a pause at every other key doesn't slow the rhythm" {
   expect player.finish().contains("YOU WON in 0:32.80 60 wpm 0 wrong keys 0 rushed keys")
 }
 
+test "a steady typist isn't called running for pressing Tab just after a key" {
+  var player = at_the_gun(5, each(League.all))
+  tab_gap = each(0ms, 40ms)
+
+  // Each of these is in plain sight of a different judge.
+  for key in [19, 59, 104] {
+    player.walk_to(key)
+    player.wait(tab_gap)
+    player.press("\t")
+    player.step(10s)
+    expect player.screen().lines()[17].contains("_".repeat(18))  // No bar reaches "run".
+  }
+
+  screen = player.finish()
+  expect screen.contains("YOU WON in {styles.result_time(32200ms + tab_gap * 3)}")
+  expect screen.contains(" 0 rushed keys 0 warnings")
+  expect screen.contains("would have found it clean") == (player.app.league != :olympic)
+}
+
+test "Tab doesn't hide a key that's rushed even with its pause counted" {
+  (pause, warnings, county) = each(
+    (29ms, "1 warning", "given 1 warning"),
+    (30ms, "0 warnings", "given 1 warning"),
+    (46ms, "0 warnings", "given 1 warning"),
+    (47ms, "0 warnings", "found it clean"),
+  )
+  var player = at_the_gun(5, :club)
+  player.walk_to(19)
+  player.wait(20ms)
+  player.press("\t")
+  player.step(pause)
+  expect player.finish().contains("{warnings} No record: paused County would have {county}")
+}
+
 test "the race mentions Tab beside Esc only while it's running" {
   var player = in_lobby(5)
   player.press("\r")
