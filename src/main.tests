@@ -8,6 +8,7 @@ import extra/tui
 import ./app { Heat }
 import ./passages
 import ./race { Race }
+import ./rhythm { Rest }
 import ./typist
 
 with Env = FakeEnv.new(),
@@ -242,4 +243,32 @@ test "Ctrl-Z counts against a race only between the gun and the last key" {
   screen = final_screen(app)
   expect screen.contains("YOU WON in 0:02.40")
   expect screen.lines().any(line => line.trim() == "No record: paused") == counts
+}
+
+// `away` is how long after a Tab the key comes, in units of 20 ms. It's none if there's no Tab.
+type PausedKey { gap: u8, away: u8? }
+
+test "the clock stops as Tab arrives, however long a frame takes to work out" (
+  pass_ms: u8,
+  keys: [PausedKey; 12],
+) {
+  run_as_written()
+  sim.set_max_delay(0ms)
+  var now = 0s, race_time = 0s, expected = List<(Duration, Rest)>()
+  for index, key in keys {
+    now += 2ms * Int(key.gap)
+    race_time += 2ms * Int(key.gap)
+    if key.away is not none { Stdin.after(now, "\t") }
+    rest = 20ms * Int(key.away else 0)
+    now += rest
+    Stdin.after(now, [short_passage[index]])
+    expected.push((race_time, rest))
+  }
+
+  var app = short_heat(0s)
+  Stdin.after(2m, "\x03")
+  _ = run_slowly(edit app, 1ms * Int(pass_ms))
+  heat = app.heat else panic("the race was given up")
+  expect heat.race.footfalls.map(footfall => (footfall.time, footfall.stride.rest)) == expected
+  expect heat.race.was_paused == keys.any(key => key.away is not none)
 }

@@ -257,3 +257,100 @@ test "a game that's killed as it saves leaves the old record or the new" with sc
     expect saved_times() is [3280] | [672]
   })
 }
+
+// Starts The Warm-Up in Club with a new book, and returns at the gun.
+fn game_at_the_gun() -> HostProcess {
+  game = open_game("--book book --pace 5")
+  game.type_text("\r")
+  scenarios.wait(app.countdown)
+  game
+}
+
+// Types each key after its gap.
+fn type_keys(game: HostProcess, keys: [(Char, Duration)]) {
+  for (key, gap) in keys {
+    scenarios.wait(gap)
+    game.type_text("{key}")
+  }
+}
+
+const tab = (Char('\t'), 200ms)
+
+test "a paused race stands, with its words and the next league's opinion, but sets no record"
+    with scenarios {
+  (pause_after, script, remarks, words) = each<(Int, Script, Str, List<(Text, Int)>)>(
+    (50, Script {}, "0:32.80 60 wpm", []),
+    (0, Script {}, "0:32.80 60 wpm", []),
+    (5, Script { odd_gaps: [(20, 40ms)] }, "0:32.64 60 wpm", [("the", 1)]),
+  )
+  on_a_machine(() => {
+    var keys = script.keys()
+    keys[pause_after].1 = 10s
+    keys.insert(pause_after, tab)
+    game = game_at_the_gun()
+    type_keys(game, keys)
+    scenarios.wait(2s)
+    expect shows(game, "YOU WON in {remarks}")
+    if words.is_empty() {
+      expect shows(game, "No record: paused County would have found it clean")
+    } else {
+      expect shows(game, "No record: paused County would have given 1 warning")
+      expect shows(game, "│ the 1 WARNED by judge 1")
+    }
+
+    expect read_file_bytes("book") is not none
+    expect saved_times().is_empty() and saved_book().weak_words() == words
+  })
+}
+
+test "only a character ends a pause, even after a visit to the shell" with scenarios {
+  on_a_machine(() => {
+    (game, keys) = (game_at_the_gun(), Script {}.keys())
+    type_keys(game, keys[..50] + [tab])
+    for input in ["\x7f", "\x1b[A", "\r", "\t", "\x1b[Z", "\x1b[200~somewhere\x1b[201~", "\x1a"] {
+      game.type_text(input)
+      scenarios.wait(1s)
+      if input == "\x1a" {
+        expect game.terminal_output().count("\x1b[?1049l") == 1  // It has left the full screen.
+        game.signal(:cont)
+      }
+
+      expect shows(game, "0:10.2 1st 114 to go") and shows(game, "PAUSED: type to go on")
+    }
+
+    type_keys(game, [(Char('#'), 1s)] + keys[50..])
+    scenarios.wait(2s)
+    expect shows(game, "YOU WON in 0:33.00 60 wpm 1 wrong key 0 rushed keys")
+    expect shows(game, "No record: paused County") and saved_times().is_empty()
+  })
+}
+
+test "a Tab in the countdown or after the last key costs no record" with scenarios {
+  on_a_machine(() => {
+    game = open_game("--book book --pace 5")
+    type_keys(game, [('\r', 0s), ('\t', 1s)])
+    scenarios.wait(app.countdown - 1s)
+    type_keys(game, Script {}.keys() + [(Char('\t'), 500ms)])
+    scenarios.wait(1s)
+    expect shows(game, "YOU WON in 0:32.80") and shows(game, "You set a first record")
+    expect saved_times() == [3280]
+  })
+}
+
+test "Esc gives up a paused race, and the next starts unpaused" with scenarios {
+  on_a_machine(() => {
+    game = game_at_the_gun()
+    type_keys(game, Script {}.keys()[..50] + [tab, ('\x1b', 1s)])
+    expect shows(game, "League Club ↑ ↓ Passage The Warm-Up") and read_file_bytes("book") is none
+    race_to_report(game, Script {})
+    expect shows(game, "You set a first record") and saved_times() == [3280]
+  })
+}
+
+test "Ctrl-C quits a paused race" with scenarios {
+  on_a_machine(() => {
+    game = game_at_the_gun()
+    type_keys(game, [tab, ('\x03', 1s)])
+    expect game.wait_for_exit(1s) == 130 and read_file_bytes("book") is none
+  })
+}

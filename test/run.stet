@@ -59,7 +59,18 @@ fn main() {
   wait_for(terminal, edit screen, "│ it 2 ")
   terminal.add("\rr".bytes)
   wait_for(terminal, edit screen, "│ it 1 race ")
-  terminal.add("\rq".bytes)
+
+  // The next race is paused, goes on, and is given up.
+  terminal.add("\r\r".bytes)
+  wait_for(terminal, edit screen, "Tab pause Esc give up")
+  terminal.add("\t".bytes)
+  wait_for(terminal, edit screen, "PAUSED: type to go on")
+  terminal.add("K".bytes)
+  wait_for(terminal, edit screen, " 163 to go")
+  wait_for(terminal, edit screen, "Tab pause Esc give up")
+  terminal.add("\x1b".bytes)
+  wait_for(terminal, edit screen, "The Warm-Up")
+  terminal.add("q".bytes)
 
   // Read to the end, since it can't end while the terminal's buffer is full.
   while tasks.limit_waits(10s, () => terminal.next()) is not none {}
