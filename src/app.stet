@@ -97,6 +97,7 @@ pub fn Heat.strike(edit self, key: Char, now: Duration) {
   claim @race.passage == (old @race).passage
     and @race.field == (old @race).field
     and @race.league == (old @race).league
+    and @race.was_paused == (old @race).was_paused
 
   // Each key is one footfall, timed from the gun.
   claim if now < @gun or (old @race).status() != :walking {
@@ -107,6 +108,19 @@ pub fn Heat.strike(edit self, key: Char, now: Duration) {
       and last.key == key
       and last.time == now - @gun
       and last.stride.rest == now - (old @paused_at else now)
+  }
+
+  // A pause takes no time, however long it was: the clock goes on from where it stopped.
+  claim if old @paused_at is some(stop)
+      and 0s <= old @gun <= stop
+      and (old @race).status() == :walking {
+    @race.footfalls.size == (old @race).footfalls.size + 1
+      and @race.last_time() == (old self).time(stop)
+      and every later: Duration {
+        if later >= now and @race.status() == :walking {
+          @time(later) == @race.last_time() + (later - now)
+        }
+      }
   }
 
   rest = now - (@paused_at.take() else now)
@@ -121,6 +135,16 @@ pub fn Heat.is_running(self, now: Duration) -> Bool {
 
 // Stops the clock, and so the rivals, until the next character.
 pub fn Heat.pause(edit self, now: Duration) {
+  claim if now >= @gun and (old @race).status() == :walking and old @paused_at is none {
+    @race.was_paused
+      and @race.footfalls == (old @race).footfalls
+      and @race.status() == :walking
+      and identical(self, Heat { ..old self, race: @race, paused_at: now })
+      and every later: Duration { @time(later) == (old self).time(now) }
+  } else {
+    identical(self, old self)
+  }
+
   if not @is_running(now) { return }
   @paused_at = now
   @note_pause(now)

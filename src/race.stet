@@ -31,6 +31,10 @@ pub type Race {
   claim every method {
     if (old self).status() != :walking { identical(self, old self) }
   }
+  // A pause is never forgotten.
+  claim every method {
+    if old @was_paused { @was_paused }
+  }
   // Each key was struck at a character of the passage, and the record never goes back in it.
   claim every i, footfall in @footfalls {
     footfall.at < @passage.size
@@ -253,6 +257,7 @@ pub proof fn easier_leagues_allow_more(strict: Race, easy: Race) {
 // start as late as they like, and pause for any time, twice in every nine gaps. It doesn't matter
 // how soon after a key they press Tab.
 pub proof fn steady_races_are_clean(race: Race, beat: Duration) {
+  require beat >= 0s
   require every i in 1..race.footfalls.size {
     real_gap_before(race.footfalls, i) >= beat
       and gaps_before(race.footfalls, i).count(gap => gap > beat * 2) <= 2
@@ -264,6 +269,7 @@ pub proof fn steady_races_are_clean(race: Race, beat: Duration) {
 
 // The same from the keys' times alone, for a walker who starts when they like and pauses twice.
 pub proof fn two_pauses_are_legal(race: Race, beat: Duration, a: Int, b: Int) {
+  require beat >= 0s
   require every i in 1..race.footfalls.size {
     race.footfalls[i].time - race.footfalls[i - 1].time + race.footfalls[i].stride.rest >= beat
       and (i == a or i == b or race.footfalls[i].time - race.footfalls[i - 1].time <= beat * 2)
