@@ -285,6 +285,7 @@ pub proof fn two_pauses_are_legal(race: Race, beat: Duration, a: Int, b: Int) {
     count_two(gaps_before(race.footfalls, i), beat * 2, a - first, b - first)
   }
 
+  // So no nine gaps hold more than two pauses, which makes the race a steady one.
   steady_races_are_clean(race, beat)
 }
 
