@@ -61,3 +61,60 @@ I saw each of these. Most are gaps that README.md or NOTES.md already names.
   past judge 1 clean, where it was warned without them. A script at 265 words a minute set a record.
 - **Should the book scroll?** In a window of 70 columns the Olympic times are cut short, and at 64
   they're gone, with no key to reach them.
+
+## 2027-01-08, of f344327
+A second look at the same code, where the review above didn't go. I played the built game on a
+pseudo-terminal, in real time, and didn't try its three bugs again.
+
+- **Terminals:** slow and stalled ones, with and without Ctrl-Z; ones with 16 colors or none; a machine
+  with one core, at up to 1000 by 300.
+- **Input:** the mouse, Alt keys, function and control keys, and sequences that are cut short.
+- **Jobs:** starting in the background, signals from outside, resizing or killing a suspended game, and
+  Ctrl-Z in the countdown. A minute's pause and 300 restarts used no more memory.
+- **The report:** scrolling 13 words by key and by mouse, with photos, and in smaller windows.
+- **The book:** a read-only file or folder, an unreadable file, permissions that change in mid-race,
+  another owner's file, odd names, and a write that fails part way. That last was a limit on file size,
+  and not a really full disk.
+
+I saw no panic, and no saved record was lost.
+
+### Bugs, worst first
+The first two need a terminal that's behind. I read its output at 5 KB a second, at 80 by 24, where a
+race draws about 17 KB a second. Ctrl-Z then takes several seconds to reach the shell.
+
+**1. A race that stops in the shell part way through can set a record.**
+- Input: that slow terminal, a new book and `--pace 60`. Wait 15 s in the lobby, press Enter, and press
+  Ctrl-Z 2.8 s later. The game doesn't stop, so from 0.2 s after the gun, type ten keys 200 ms apart.
+  Once the shell appears, wait 10 s, run `fg`, and type the rest.
+- Right answer: "No record: paused", by rule 14. The race stood still at ten steps, with the clock
+  stopped. Or else the game stops in the countdown, and those keys aren't steps, as on a fast terminal.
+- What it did: it came back at 0:02.1 with 154 to go. The report said "You set a first record", and the
+  book has 0:32.87. It did so in four tries out of four, one with a terminal that stalled and recovered.
+
+**2. Any key that follows a slow Ctrl-Z puts the wait on the clock.**
+- Input: that slow terminal and `--pace 60`, with a key every 200 ms. Press Ctrl-Z 200 ms after key 50.
+  Nothing seems to happen, so 3 s later press it again, or press an arrow. Run `fg`, and finish.
+- Right answer: the clock and the rivals stop at the first Ctrl-Z, by rule 13. NOTES.md also says that a
+  slow terminal doesn't change when a key counts. Without the second key, the race comes back at 0:10.3
+  in 4th place, and ends 4th in 0:33.06.
+- What it did: it came back at 0:13.3 in 7th place, and ended 6th in 0:36.05. After a second Ctrl-Z, it
+  also took two `fg`s. Typing `fg` and Enter in place of that key added two wrong keys and a warning.
+
+**3. The lobby gives no warning of a book that can't be saved, in a folder such as /tmp.**
+- Input: `--book` names a book that another user owns, with mode 666, in a folder of theirs with mode
+  1777. I played without the privileges that override file modes. Beat the record.
+- Right answer: "Results aren't being saved" in the lobby, or else a save that works. NOTES.md says that
+  the lobby tells from the start if the book can't be written, and excepts only a full disk.
+- What it did: the lobby had no warning. The report said "That would beat the record by 3.26 s" and
+  "Results aren't being saved", and the result was lost. On quitting, the game printed
+  "Disk.publish failed: denied (said once an hour)".
+
+### For the owner to decide
+- **Should Ctrl-C work in a paste that never ends?** After a paste's opening mark with no closing one,
+  letters, Tab, Esc and Ctrl-C all do nothing, while the clock runs on. That was still so after 25 s, and
+  another paste ended it. README.md says that Ctrl-C quits anywhere, but it takes a faulty terminal or
+  connection.
+- **Should a stop from outside count as a pause?** After `kill -TSTP` or `kill -STOP` and `fg`, the time
+  away is on the clock, and the finish may set a record. It gives no advantage.
+- **May a save part a book from its hard links?** It does, without a word, so the other name keeps the old
+  records. A save also makes the player the owner of a book that was another user's.
