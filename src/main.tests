@@ -272,3 +272,107 @@ test "the clock stops as Tab arrives, however long a frame takes to work out" (
   expect heat.race.footfalls.map(footfall => (footfall.time, footfall.stride.rest)) == expected
   expect heat.race.was_paused == keys.any(key => key.away is not none)
 }
+
+// A shell in which `fg` is run at each of these times. It fails a game that needs one more.
+type Shell { fg_times: List<MonotonicTime> }
+
+Shell is ScreenIo {
+  forward size, palette, is_full_screen, hold, release, draw, write, read, wait_for_resize
+
+  fn suspend(self) -> ScreenIo.suspend {
+    now = Clock.monotonic()
+    fg = @fg_times.first_where(time => time >= now) else panic("the game was left in the shell")
+    if tasks.sleep(fg - now) is :woke { :resumed } else { :canceled }
+  }
+}
+
+// What a player does, from the start of the game. `now` is when they last did something.
+type Plan { now: Duration = 0s, fg_times: List<Duration> = [] }
+
+fn Plan.press(edit self, gap: Duration, keys: [u8]) {
+  @now += gap
+  Stdin.after(@now, keys)
+}
+
+fn Plan.press_each(edit self, gap: Duration, text: Str) {
+  for key in text.bytes { @press(gap, [key]) }
+}
+
+fn Plan.fg(edit self, gap: Duration) {
+  @now += gap
+  @fg_times.push(@now)
+}
+
+// Runs the game as `run_slowly` does, but under a shell and with a book, and ends it with Ctrl-C.
+fn Plan.run(self, edit app: App, pass_time: Duration = 0s) -> ui.Ending {
+  run_as_written()
+  sim.set_max_delay(0ms)
+  Stdin.after(@now + 100ms, "\x03")
+  start = Clock.monotonic()
+  shell = Shell { fg_times: @fg_times.map(time => start + time) }
+  terminal.full_screen(time_to_stop, screen => with ScreenIo = screen.io() {
+    with ScreenIo = shell {
+      keyboard.run(edit app, (edit draft, now, edit provider) => with ui.View = edit provider {
+        _ = tasks.sleep(pass_time)
+        view.show(edit draft, now)
+        saving.save_result(edit draft, Place { file: "book", folder: none })
+      })
+    }
+  }).0
+}
+
+// Frames are most of the cost of a test.
+fn shrink_window() { (Terminal.columns, Terminal.rows) = (20, 2) }
+
+const warm_up = passages.all[0].text
+const ctrl_z = "\x1a"
+
+// Starts The Warm-Up from the lobby, and waits for the gun.
+fn plan_to_gun() -> Plan {
+  var plan = Plan {}
+  plan.press(1s, "\r")
+  plan.now += app.countdown
+  plan
+}
+
+// The report, with one space for each run of blanks.
+fn report_words(take app: App) -> Text { final_screen(app).words().list().join(" ") }
+
+test "going to the shell doesn't get a steady typist disqualified, with Tab or without" {
+  set_time_limit(120s)
+  shrink_window()
+  (uses_tab, time) = each((true, "2:08.35"), (false, "2:08.95"))
+  var plan = plan_to_gun(), gap = 200ms
+  for index, key in warm_up.bytes {
+    plan.press(gap, [key])
+    gap = 800ms
+    if index + 1 is 19 | 50 | 100 {
+      if uses_tab { plan.press(50ms, "\t") }
+      plan.press(100ms, ctrl_z)
+      plan.fg(10s)
+      gap = 150ms
+    }
+  }
+
+  var game = App { league: :olympic, pace: 5 }
+  _ = plan.run(edit game)
+  expect report_words(game)
+    .contains("YOU WON in {time} 15 wpm 0 wrong keys 0 rushed keys 0 warnings No record: paused")
+}
+
+test "time in the shell is no part of the rhythm, and excuses no later key" {
+  shrink_window()
+  var plan = plan_to_gun()
+  plan.press_each(200ms, warm_up[..18])
+  plan.press(100ms, ctrl_z)
+  plan.fg(10s)
+  plan.press(100ms, warm_up[18..19])
+  plan.press(40ms, warm_up[19..20])
+  plan.press_each(200ms, warm_up[20..])
+
+  var game = App { pace: 5 }
+  _ = plan.run(edit game)
+  report = report_words(game)
+  expect report.contains("YOU WON in 0:32.64 60 wpm 0 wrong keys 1 rushed key 1 warning")
+  expect report.contains("│ the 1 WARNED by judge 1")
+}
