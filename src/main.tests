@@ -376,3 +376,48 @@ test "time in the shell is no part of the rhythm, and excuses no later key" {
   expect report.contains("YOU WON in 0:32.64 60 wpm 0 wrong keys 1 rushed key 1 warning")
   expect report.contains("│ the 1 WARNED by judge 1")
 }
+
+// Each way to stop the clock between two keys.
+table Pause     | keys: Str {
+  not_at_all    | ""
+  tab           | "\t"
+  shell         | "\x1a"
+  tab_and_shell | "\t\x1a"
+  shell_and_tab | "\x1a\t"
+  shell_twice   | "\x1a\x1a"
+}
+
+// The player waits `wait_ms` before each key of the pause, and stays in the shell for a second
+// and `away` units of 20 ms. If that's all over in less than a beat, they wait for the beat.
+type SteadyKey { pause: Pause, wait_ms: u8, away: u8 }
+
+test "each key is judged by the real time since the last, however the clock was stopped" (
+  keys: [SteadyKey; 12],
+  pass_ms: u8,
+) {
+  shrink_window()
+  beat = 600ms
+  var plan = Plan {}, race_time = 0s, expected = List<(Duration, Duration)>()
+  for index, key in keys {
+    last_key = plan.now
+    var is_paused = false
+    for byte in key.pause.keys.bytes {
+      wait = 1ms * (1 + Int(key.wait_ms))
+      plan.press(wait, [byte])
+      if not is_paused { race_time += wait }
+      if byte == '\t' { is_paused = true } else { plan.fg(1s + 20ms * Int(key.away)) }
+    }
+
+    wait = max(last_key + beat - plan.now, 1ms)
+    plan.press(wait, [short_passage[index]])
+    if not is_paused { race_time += wait }
+    expected.push((race_time, plan.now - last_key))
+  }
+
+  var game = short_heat(0s)
+  _ = plan.run(edit game, 100us * Int(pass_ms))
+  race = game.heat?.race else panic("the race was given up")
+  expect race.footfalls.all(footfall => not footfall.stride.is_burst())
+  expect race.footfalls.map(it => (it.time, it.stride.gap + it.stride.rest)) == expected
+  expect race.was_paused == keys.any(key => key.pause != :not_at_all)
+}
