@@ -1,11 +1,5 @@
 # Notes
 
-## Open question
-Should the key that ends a Tab pause be judged by the race clock alone? It's a footfall at the time
-where the clock stopped. So if a steady typist pressed Tab just after a key, the next would look rushed,
-however long they'd been away, and could disqualify them. That would break rule 4. For now the key keeps
-that time, but it's a burst only if it's still too fast with the pause added to its gap.
-
 ## Rules that must always hold
 Each holds in all three leagues.
 
@@ -13,7 +7,8 @@ Each holds in all three leagues.
 2. I'm warned only for a recorded burst, and only by a judge who had a clear line of sight to it.
 3. I'm disqualified when three different judges have warned me, and never otherwise.
 4. A steady rhythm is never called running, however fast it is, even with a late start and two pauses
-   in any nine gaps. More pauses than that may become the new rhythm.
+   in any nine gaps. More pauses than that may become the new rhythm. It's never called running because
+   I paused, whichever way I paused.
 5. A rival between me and a judge hides me from that judge.
 6. Once I've finished or been disqualified, no key changes my result.
 7. The report names every word in which I broke stride, and no other.
@@ -43,7 +38,8 @@ Each holds in all three leagues.
 - Tab pauses from the gun to the end of the race, and the screen offers it only while it would. The next
   character ends the pause, as a footfall at the time where the clock stopped. Esc, Ctrl-C and Ctrl-Z
   still work in a pause, and nothing else does.
-- Time spent paused is no part of the rhythm that later keys are held to.
+- After any pause, by Tab, Ctrl-Z or both, my next key is a burst only if it's too fast with all the time
+  away counted. That time stays off the clock, and out of the rhythm that later keys are held to.
 - "PAUSED: type to go on" takes the place of the line that says who's watching. In a window of under 70
   columns, the race doesn't mention Tab, to leave room for the clock.
 - Keys are timed as they arrive, in a window of any size. If they come faster than the game can draw

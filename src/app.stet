@@ -1,5 +1,5 @@
 // The way from the lobby through a race to its report, and back. There's no clock here: `now` is
-// always how long the program has been running.
+// always how long the program has been running, leaving out its time in the shell.
 import ./book { Book }
 import ./book_file { Choice }
 import ./league { League }
@@ -18,10 +18,14 @@ pub const final_pause = 1500ms
 // faster than they were, and not by much.
 const rematch_percent = 95
 
+// `away` is all the time that Ctrl-Z has kept off the program's clock so far.
+pub data Time { now: Duration, away: Duration = 0s }
+
 pub data Heat {
   race: Race,
   gun: Duration,                // the start, by the program's clock. Each pause moves it on.
   paused_at: Duration? = none,  // when Tab stopped the race, if it's still stopped
+  away: Duration = 0s,          // as it stood at the last key
   selected_word: Size = 0,      // a row of the report
   shows_photo: Bool = false,
   is_result_taken: Bool = false,
@@ -52,8 +56,9 @@ pub fn App.change_passage(edit self, change: Int) {
   @passage = (@passage + change).floor_mod(passages.all.size)
 }
 
-pub fn App.start(edit self, now: Duration) {
-  @heat = Heat { race: Race.new(passages.all[@passage].text, @pace, @league), gun: now + countdown }
+pub fn App.start(edit self, time: Time) {
+  race = Race.new(passages.all[@passage].text, @pace, @league)
+  @heat = Heat { race, gun: time.now + countdown, away: time.away }
 }
 
 // Goes back to the lobby. Rivals give cover only if they're near, so after a race that ran to its
@@ -92,7 +97,9 @@ pub fn App.compare_with(edit self, take book: Book) {
 }
 
 // Any character ends a pause, and is struck where the clock stopped.
-pub fn Heat.strike(edit self, key: Char, now: Duration) {
+pub fn Heat.strike(edit self, key: Char, time: Time) {
+  spec now = time.now
+
   claim @paused_at is none and @gun == old @gun + (now - (old @paused_at else now))
   claim @race.passage == (old @race).passage
     and @race.field == (old @race).field
@@ -101,13 +108,20 @@ pub fn Heat.strike(edit self, key: Char, now: Duration) {
 
   // Each key is one footfall, timed from the gun.
   claim if now < @gun or (old @race).status() != :walking {
-    identical(self, Heat { ..old self, gun: @gun, paused_at: none })
+    identical(self, Heat { ..old self, gun: @gun, paused_at: none, away: time.away })
   } else {
     @race.footfalls.last() is some(last)
       and @race.footfalls == (old @race).footfalls + [last]
       and last.key == key
       and last.time == now - @gun
-      and last.stride.rest == now - (old @paused_at else now)
+      and last.stride.rest == now - (old @paused_at else now) + (time.away - old @away)
+  }
+
+  // However the clock was stopped, a key is judged by all the time since the one before.
+  claim if now >= @gun and (old @race).status() == :walking {
+    @last_key_in_real_time() == now + time.away
+      and @race.footfalls.last() is some(last)
+      and last.stride.gap + last.stride.rest == now + time.away - (old self).last_key_in_real_time()
   }
 
   // A pause takes no time, however long it was: the clock goes on from where it stopped.
@@ -123,10 +137,14 @@ pub fn Heat.strike(edit self, key: Char, now: Duration) {
       }
   }
 
-  rest = now - (@paused_at.take() else now)
-  @gun += rest
-  @race.strike(key, now - @gun, rest)
+  paused = time.now - (@paused_at.take() else time.now)
+  away = time.away - replace(edit @away, time.away)
+  @gun += paused
+  @race.strike(key, time.now - @gun, rest: paused + away)
 }
+
+// By a clock that starts with the program, and never stops.
+spec fn Heat.last_key_in_real_time(self) -> Duration { @gun + @race.last_time() + @away }
 
 // Whether it's between the gun and the end of the race, and not paused.
 pub fn Heat.is_running(self, now: Duration) -> Bool {

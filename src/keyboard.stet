@@ -4,25 +4,31 @@ import cores
 import screen_io { ScreenIo }
 import tasks
 import extra/term_ui as ui
+import ./app { Time }
 import ./painter
 
 // As much as `ui.run` asks for at a time.
 const read_size = 4096
 
 // What one read of the terminal gave, and when by the game's clock.
-data Arrival { input: ScreenIo.read, time: Duration }
+data Arrival { input: ScreenIo.read, time: Time }
 
 locked port Input = Inbox { add, next, now, latest, resume_from }
 
 type Inbox {
   changes: tasks.Notify,
-  origin: MonotonicTime,  // when the game's clock began, moved on by each Ctrl-Z
+  origin: MonotonicTime,  // when the game's clock began
+  away: Duration = 0s,
   waiting: Deque<Arrival> = Deque(),
-  handling: Duration? = none,  // the time of the input that the game took, until it asks for more
+  handling: Time? = none,  // the time of the input that the game took, until it asks for more
+}
+
+fn Inbox.clock(self) -> Time {
+  Time { now: Clock.monotonic() - @origin - @away, away: @away }
 }
 
 fn Inbox.add(edit self, take input: ScreenIo.read) {
-  @waiting.push_back(Arrival { input, time: Clock.monotonic() - @origin })
+  @waiting.push_back(Arrival { input, time: @clock() })
   @changes.wake_all()
 }
 
@@ -33,16 +39,16 @@ fn Inbox.next(edit self) -> ScreenIo.read? {
 }
 
 // The game's time never gets past input that it hasn't finished with.
-fn Inbox.now(self) -> Duration {
-  @handling else @waiting.first()?.time else (Clock.monotonic() - @origin)
-}
+fn Inbox.now(self) -> Time { @handling else @waiting.first()?.time else @clock() }
 
-fn Inbox.latest(self) -> Duration { @waiting.last()?.time else @now() }
+fn Inbox.latest(self) -> Duration { (@waiting.last()?.time else @now()).now }
 
 // Leaves out all the time that has passed since `time`.
 fn Inbox.resume_from(edit self, time: Duration) {
-  @origin = Clock.monotonic() - time
-  for index in 0..@waiting.size { @waiting[index].time = min(@waiting[index].time, time) }
+  @away = Clock.monotonic() - @origin - time
+  for index in 0..@waiting.size {
+    @waiting[index].time.now = min(@waiting[index].time.now, time)
+  }
 }
 
 type TimedScreen { changes: tasks.Notify }
@@ -67,7 +73,7 @@ TimedScreen is ScreenIo {
 // key arrived, however long ago.
 pub fn run<S: Copy + Owned>(
   edit state: S,
-  view: concurrent fn(edit S, Duration, edit ui.ViewProvider),
+  view: concurrent fn(edit S, Time, edit ui.ViewProvider),
 ) -> ui.Ending {
   changes = tasks.Notify.new()
   (_, (last_state, ending)) = with Input = Inbox { changes, origin: Clock.monotonic() } {
@@ -83,7 +89,7 @@ pub fn run<S: Copy + Owned>(
 
 fn play<S: Copy + Owned>(
   take state: S,
-  view: concurrent fn(edit S, Duration, edit ui.ViewProvider),
+  view: concurrent fn(edit S, Time, edit ui.ViewProvider),
 ) -> (S, ui.Ending) {
   ending = painter.run(edit state, (edit draft, edit provider) => {
     view(edit draft, Input.now(), edit provider)

@@ -33,8 +33,8 @@ const time_to_stop = 5s
 // Takes over the terminal, runs the view until it ends, and then puts the terminal back.
 fn run_on_screen(edit app: App, place: Place?) -> ui.Ending {
   (ending, received) = terminal.full_screen(time_to_stop, screen => with ScreenIo = screen.io() {
-    keyboard.run(edit app, (edit draft, now, edit provider) => with ui.View = edit provider {
-      view.show(edit draft, now)
+    keyboard.run(edit app, (edit draft, time, edit provider) => with ui.View = edit provider {
+      view.show(edit draft, time)
       saving.save_result(edit draft, place)
     })
   })

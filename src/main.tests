@@ -5,7 +5,7 @@ import system { FakeDisk, FakeEnv, FakeLog, FakeStdin, FakeStdout }
 import tasks
 import unix { FakeTerminal }
 import extra/tui
-import ./app { Heat }
+import ./app { Heat, Time }
 import ./passages
 import ./race { Race }
 import ./rhythm { Rest }
@@ -112,7 +112,9 @@ fn Slowness.terminal(self) -> SlowTerminal {
 fn final_screen(take app: App) -> Text {
   var shown = app, session = ui.Session.new((80, 24))
   session
-    .render((edit provider) => with ui.View = edit provider { view.show(edit shown, 1h) })
+    .render((edit provider) => with ui.View = edit provider {
+      view.show(edit shown, Time { now: 1h })
+    })
     .text()
 }
 
@@ -164,9 +166,9 @@ test "Ctrl-Z waits for the frames on their way, and none lands in the shell" (sl
 // The simulator can't hold up just one core, so test/large_window.stet tries a real one.
 fn run_slowly(edit app: App, pass_time: Duration) -> ui.Ending {
   terminal.full_screen(time_to_stop, screen => with ScreenIo = screen.io() {
-    keyboard.run(edit app, (edit draft, now, edit provider) => with ui.View = edit provider {
+    keyboard.run(edit app, (edit draft, time, edit provider) => with ui.View = edit provider {
       _ = tasks.sleep(pass_time)
-      view.show(edit draft, now)
+      view.show(edit draft, time)
     })
   }).0
 }
@@ -312,9 +314,9 @@ fn Plan.run(self, edit app: App, pass_time: Duration = 0s) -> ui.Ending {
   shell = Shell { fg_times: @fg_times.map(time => start + time) }
   terminal.full_screen(time_to_stop, screen => with ScreenIo = screen.io() {
     with ScreenIo = shell {
-      keyboard.run(edit app, (edit draft, now, edit provider) => with ui.View = edit provider {
+      keyboard.run(edit app, (edit draft, time, edit provider) => with ui.View = edit provider {
         _ = tasks.sleep(pass_time)
-        view.show(edit draft, now)
+        view.show(edit draft, time)
         saving.save_result(edit draft, Place { file: "book", folder: none })
       })
     }

@@ -73,7 +73,7 @@ pub spec fn gap_before(footfalls: [Footfall], index: Int) -> Duration {
   (footfalls.get(index)?.time else 0s) - (footfalls.get(index - 1)?.time else 0s)
 }
 
-// The same, with any time for which Tab had stopped the clock.
+// The same, with any time for which Tab or Ctrl-Z had stopped the clock.
 pub spec fn real_gap_before(footfalls: [Footfall], index: Int) -> Duration {
   gap_before(footfalls, index) + (footfalls.get(index)?.stride.rest else 0s)
 }
@@ -255,7 +255,7 @@ pub proof fn easier_leagues_allow_more(strict: Race, easy: Race) {
 
 // A walker whose keys are from one to two beats apart never runs, and is never warned. They may
 // start as late as they like, and pause for any time, twice in every nine gaps. It doesn't matter
-// how soon after a key they press Tab.
+// how soon after a key they stop the clock.
 pub proof fn steady_races_are_clean(race: Race, beat: Duration) {
   require beat >= 0s
   require every i in 1..race.footfalls.size {

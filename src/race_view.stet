@@ -1,6 +1,6 @@
 // The screen during a race.
 import extra/term_ui as ui
-import ./app { Heat }
+import ./app { Heat, Time }
 import ./passage_view
 import ./race { Race }
 import ./report
@@ -14,7 +14,8 @@ const frame_time = 50ms
 // In a narrower window, the hint about Tab would crowd out the clock.
 const min_columns_for_tab = 68
 
-pub fn show(edit heat: Heat, now: Duration) {
+pub fn show(edit heat: Heat, clock: Time) {
+  now = clock.now
   _ = ui.every("frame", frame_time)
 
   // A paste isn't a key, so it takes no steps.
@@ -25,7 +26,7 @@ pub fn show(edit heat: Heat, now: Duration) {
     if event is :key(:tab, :plain) { heat.pause(now) }
 
     :key(:char(key), :plain) = event else return false
-    heat.strike(key, now)
+    heat.strike(key, clock)
     took_key = true
     true
   })

@@ -14,7 +14,7 @@ pub type Rest = Duration where it >= 0s
 // moment, and the league whose limit it's held to.
 pub data Stride { gap: Duration, beat: Duration?, league: League, rest: Rest = 0s }
 
-// Without the rest, a Tab that came soon after one key would make the next look rushed.
+// Without the rest, a pause that came soon after one key would make the next look rushed.
 pub fn Stride.is_burst(self) -> Bool {
   @beat is some(beat) and (@gap + @rest) * @league.limit < beat
 }

@@ -1,6 +1,6 @@
 // Chooses the screen, and draws the lobby.
 import extra/term_ui as ui
-import ./app { App }
+import ./app { App, Time }
 import ./book_view
 import ./passages
 import ./race { Race }
@@ -13,13 +13,13 @@ import ./report_view
 const pace_step = 5
 
 // This runs again after every key or timer, so the state changes only inside a handler.
-pub fn show(edit app: App, now: Duration) {
+pub fn show(edit app: App, time: Time) {
   if edit app.heat is some(heat) {
-    if heat.is_report_due(now) {
+    if heat.is_report_due(time.now) {
       report_view.show(edit heat, app.is_saving)
       if ui.is_pressed(:enter, help: "next race") { app.leave_heat() }
     } else {
-      race_view.show(edit heat, now)
+      race_view.show(edit heat, time)
     }
 
     if ui.is_pressed(:escape) { app.leave_heat() }
@@ -31,13 +31,13 @@ pub fn show(edit app: App, now: Duration) {
 
     if ui.is_pressed(:enter, help: "back") or ui.is_pressed(:escape) { app.shows_book = false }
   } else {
-    lobby(edit app, now)
+    lobby(edit app, time)
   }
 }
 
-fn lobby(edit app: App, now: Duration) {
+fn lobby(edit app: App, time: Time) {
   ui.label("T Y P E   W I T H O U T   R U N N I N G", style: styles.strong, align: :center)
-  ui.column(padding: (1, 0), () => exhibition(now))
+  ui.column(padding: (1, 0), () => exhibition(time.now))
   ui.column(padding: (2, 0), () => {
     ui.text(
       "You're the @, and each right key is a step. A key more than {app.league.limit_in_words} "
@@ -59,7 +59,7 @@ fn lobby(edit app: App, now: Duration) {
   if ui.is_pressed(:down) { app.change_passage(1) }
   if ui.is_pressed(:left) { app.change_pace(-pace_step) }
   if ui.is_pressed(:right) { app.change_pace(pace_step) }
-  if ui.is_pressed(:enter, help: "start") { app.start(now) }
+  if ui.is_pressed(:enter, help: "start") { app.start(time) }
   if ui.is_pressed(:char('r'), help: "record book") { app.shows_book = true }
   if ui.is_pressed(:char('q'), help: "quit") { ui.quit() }
 }

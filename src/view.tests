@@ -23,7 +23,9 @@ fn at_the_gun(pace: Int, league: League = :olympic) -> Player {
 }
 
 fn Player.frame(edit self) -> Frame {
-  @session.render((edit provider) => with ui.View = edit provider { show(edit @app, ui.elapsed()) })
+  @session.render((edit provider) => with ui.View = edit provider {
+    show(edit @app, Time { now: ui.elapsed() })
+  })
 }
 
 fn Player.screen(edit self) -> Text { @frame().text() }
