@@ -423,3 +423,35 @@ test "each key is judged by the real time since the last, however the clock was 
   expect race.footfalls.map(it => (it.time, it.stride.gap + it.stride.rest)) == expected
   expect race.was_paused == keys.any(key => key.pause != :not_at_all)
 }
+
+// Longer than the gap between these tests' keys, as at 1000 by 300.
+const slow_pass = 80ms
+
+test "Esc gives up and q quits, however far behind the screen is" {
+  shrink_window()
+  var plan = plan_to_gun()
+  plan.press(200ms, warm_up[..1])
+  plan.press_each(60ms, warm_up[1..150])
+  plan.press(60ms, "\x1b")
+  plan.press(1s, "q")
+
+  var game = App { pace: 5 }
+  expect plan.run(edit game, slow_pass) == :quit and not Fs.files.has("book")
+}
+
+test "arrows and Alt keys are neither Esc nor footfalls, however far behind the screen is" {
+  shrink_window()
+  var plan = plan_to_gun()
+  plan.press(200ms, warm_up[..1])
+  plan.press_each(60ms, warm_up[1..150])
+  plan.press(20ms, "\x1b[A")
+  plan.press(20ms, "\x1bx")
+  plan.press(20ms, warm_up[150..151])
+  plan.press_each(60ms, warm_up[151..])
+
+  var game = App { pace: 5 }
+  _ = plan.run(edit game, slow_pass)
+  report = report_words(game)
+  expect report.contains("YOU WON in 0:09.98 197 wpm 0 wrong keys")
+  expect report.contains("You set a first record") and Fs.files.has("book")
+}
