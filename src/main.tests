@@ -6,6 +6,7 @@ import tasks
 import unix { FakeTerminal }
 import extra/tui
 import ./app { Heat, Time }
+import ./book { Book }
 import ./passages
 import ./race { Race }
 import ./rhythm { Rest }
@@ -454,4 +455,84 @@ test "arrows and Alt keys are neither Esc nor footfalls, however far behind the 
   report = report_words(game)
   expect report.contains("YOU WON in 0:09.98 197 wpm 0 wrong keys")
   expect report.contains("You set a first record") and Fs.files.has("book")
+}
+
+table Input    | bytes: Str {
+  rest_of_race | "o on, then."
+  right        | "G"
+  wrong        | "#"
+  accented     | "é"
+  bracket      | "["
+  capital_o    | "O"
+  book         | "r"
+  quit         | "q"
+  enter        | "\r"
+  tab          | "\t"
+  escape       | "\x1b"
+  up           | "\x1b[A"
+  down         | "\x1b[B"
+  alt_x        | "\x1bx"
+  alt_bracket  | "\x1b["
+  alt_o        | "\x1bO"
+  paste        | "\x1b[200~G\x1a\x1b[201~"
+}
+
+// It comes 60 ms and `gap` units of 10 ms after the last. A connection may hold up all but its
+// first byte, for up to 40 ms.
+type TimedInput { input: Input, gap: u8, held_up: u8? }
+
+// The game with no terminal to wait for, which is given each key whole, at its time.
+fn play_plainly(edit app: App, keys: [(Duration, Text)]) -> ui.Ending {
+  var session = ui.Session.new((80, 24))
+  for (now, key) in keys {
+    // The screen for that moment is drawn first.
+    for bytes in ["", key] {
+      session.send_keys(bytes)
+      _ = session.render((edit provider) => with ui.View = edit provider {
+        view.show(edit app, Time { now })
+      })
+    }
+
+    if session.has_quit() { return :quit }
+  }
+
+  :interrupted
+}
+
+// Leaves out what saving changes.
+fn without_book(app: App) -> App {
+  heat = app.heat.map(it => Heat { ..it, is_result_taken: false, comparison: none })
+  App { ..app, heat, book: Book.new(), is_saving: true }
+}
+
+test "keys do the same, however slow the terminal is and however far behind the screen" (
+  inputs: [TimedInput; 10],
+  opening: [u8; 12],
+  starts_at: u8,
+  slowness: Slowness,
+  pass_ms: u8,
+) {
+  // The race may be under way or over, with words in its report.
+  var plan = Plan {}, keys = List<(Duration, Text)>()
+  for index in 0..min(Int(starts_at) % 24, 12) {
+    plan.press(1ms * Int(opening[index]), short_passage[index..index + 1])
+    keys.push((plan.now, short_passage[index..index + 1]))
+  }
+
+  for timed in inputs {
+    (gap, bytes) = (60ms + 10ms * Int(timed.gap), timed.input.bytes.bytes)
+    if timed.held_up is some(delay) and bytes.size > 1 and timed.input != :rest_of_race {
+      plan.press(gap, bytes[..1])
+      plan.press(1ms * (Int(delay) % 41), bytes[1..])
+    } else {
+      plan.press(gap, bytes)
+    }
+
+    keys.push((plan.now, timed.input.bytes))
+  }
+
+  var game = short_heat(0s), plain = short_heat(0s)
+  ending = with Stdout = slowness.terminal() { plan.run(edit game, 1ms * Int(pass_ms)) }
+  expect ending == play_plainly(edit plain, keys)
+  expect without_book(game) == without_book(plain)
 }
