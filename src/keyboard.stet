@@ -4,13 +4,14 @@ import cores
 import screen_io { ScreenIo }
 import tasks
 import extra/term_ui as ui
+import extra/tui
 import ./app { Time }
 import ./painter
 
 // As much as `ui.run` asks for at a time.
 const read_size = 4096
 
-// What one read of the terminal gave, and when by the game's clock.
+// The keys that one read of the terminal gave, and when by the game's clock.
 data Arrival { input: ScreenIo.read, time: Time }
 
 locked port Input = Inbox { add, next, now, latest, resume_from }
@@ -99,9 +100,34 @@ fn play<S: Copy + Owned>(
 }
 
 fn listen() {
-  while ScreenIo.read(read_size) is :bytes(bytes) { Input.add(:bytes(bytes)) }
+  // Only the silence after it tells Esc from the start of another key, so that's timed here too.
+  var parser = tui.InputParser.new(ui.Options {}.max_paste_bytes)
+  loop {
+    match tasks.limit_waits(parser.next_timeout() else forever, () => ScreenIo.read(read_size)) {
+      :bytes(bytes) => parser.push(bytes)
+      :timed_out => parser.flush()
+      else => break
+    }
+
+    var keys = List<u8>()
+    while parser.next() is some(event) { keys.extend(unmistakable(event, parser.last_bytes())) }
+    if not keys.is_empty() { Input.add(:bytes(keys)) }
+  }
+
   Input.add(:closed)
 
   // Returning would cancel the game, which may have input left to handle.
   _ = tasks.sleep(forever)
+}
+
+// `ui.run` parses the input again, at its own pace. So it's given only bytes that mean the same
+// whatever follows them, and however soon.
+fn unmistakable(event: tui.Event, sent: [u8]) -> [u8] {
+  match event {
+    :key(:escape, :plain) => "\x1b[27u".bytes  // as kitty's keyboard protocol spells it
+
+    // The game has no use for these, and some look like the start of a longer key.
+    :key(:char(_), :alt) | :unknown(_) | :paste(_) => []
+    else => sent
+  }
 }
