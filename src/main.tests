@@ -536,3 +536,13 @@ test "keys do the same, however slow the terminal is and however far behind the 
   expect ending == play_plainly(edit plain, keys)
   expect without_book(game) == without_book(plain)
 }
+
+test "Enter leaves the report, even if the screen hasn't got to it yet" {
+  var plan = plan_to_gun()
+  plan.press_each(1ms, warm_up)
+  plan.press(each(app.final_pause, 2s), "\r")
+  plan.press(1ms, "q")
+
+  var game = App { pace: 5 }
+  expect plan.run(edit game, each(0ms, 5ms, 8ms, 11ms, slow_pass)) == :quit
+}
