@@ -477,9 +477,9 @@ table Input    | bytes: Str {
   paste        | "\x1b[200~G\x1a\x1b[201~"
 }
 
-// It comes 60 ms and `gap` units of 10 ms after the last. A connection may hold up all but its
-// first byte, for up to 40 ms.
-type TimedInput { input: Input, gap: u8, held_up: u8? }
+// It comes 60 ms and `gap` units of 10 ms after the last, or else just when a report would be due.
+// A connection may hold up all but its first byte, for up to 40 ms.
+type TimedInput { input: Input, gap: u8?, held_up: u8? }
 
 // The game with no terminal to wait for, which is given each key whole, at its time.
 fn play_plainly(edit app: App, keys: [(Duration, Text)]) -> ui.Ending {
@@ -520,7 +520,8 @@ test "keys do the same, however slow the terminal is and however far behind the 
   }
 
   for timed in inputs {
-    (gap, bytes) = (60ms + 10ms * Int(timed.gap), timed.input.bytes.bytes)
+    gap = timed.gap.map(units => 60ms + 10ms * Int(units)) else app.final_pause
+    bytes = timed.input.bytes.bytes
     if timed.held_up is some(delay) and bytes.size > 1 and timed.input != :rest_of_race {
       plan.press(gap, bytes[..1])
       plan.press(1ms * (Int(delay) % 41), bytes[1..])
