@@ -20,6 +20,7 @@ Each holds in all three leagues.
 12. A file that the game can't read as a book is never changed.
 13. Time spent paused never counts in my time or my words a minute, and no rival moves during it.
 14. A race in which I paused never sets a record.
+15. A slow terminal or a screen that's behind never changes what my keys do.
 
 ## Other rules
 - The gun goes three seconds after Enter, and keys before it are ignored.
@@ -44,6 +45,8 @@ Each holds in all three leagues.
   columns, the race doesn't mention Tab, to leave room for the clock.
 - Keys are timed as they arrive, in a window of any size. If they come faster than the game can draw
   them, the screen falls behind, and catches up.
+- Esc is a key of its own if nothing arrives in the next 50 ms. Otherwise it begins an arrow or an Alt
+  key, and those aren't Esc or footfalls.
 - Capitals and punctuation have to match. Backspace, other keys that aren't characters, and anything
   that the terminal marks as a paste aren't footfalls.
 - A keystroke is judged where the walker stood as it was struck.

@@ -11,6 +11,11 @@ import ./painter
 // As much as `ui.run` asks for at a time.
 const read_size = 4096
 
+// `ui.run` offers a key only to what the view last listened for, and the report may have come due
+// since. This says that the window has the focus, which does nothing but run the view. Characters
+// go without it, since they have to be quick, and none does anything in the report.
+const nudge = "\x1b[I"
+
 // The keys that one read of the terminal gave, and when by the game's clock.
 data Arrival { input: ScreenIo.read, time: Time }
 
@@ -110,7 +115,11 @@ fn listen() {
     }
 
     var keys = List<u8>()
-    while parser.next() is some(event) { keys.extend(unmistakable(event, parser.last_bytes())) }
+    while parser.next() is some(event) {
+      if event is not :key(:char(_), :plain) | :paste(_) | :unknown(_) { keys.extend(nudge) }
+      keys.extend(unmistakable(event, parser.last_bytes()))
+    }
+
     if not keys.is_empty() { Input.add(:bytes(keys)) }
   }
 
