@@ -539,6 +539,7 @@ test "keys do the same, however slow the terminal is and however far behind the 
 }
 
 test "Enter leaves the report, even if the screen hasn't got to it yet" {
+  shrink_window()
   var plan = plan_to_gun()
   plan.press_each(1ms, warm_up)
   plan.press(each(app.final_pause, 2s), "\r")
@@ -546,4 +547,28 @@ test "Enter leaves the report, even if the screen hasn't got to it yet" {
 
   var game = App { pace: 5 }
   expect plan.run(edit game, each(0ms, 5ms, 8ms, 11ms, slow_pass)) == :quit
+}
+
+// It takes 5 KB a second, and a race in color draws about three times that.
+fn slow_terminal() -> SlowTerminal {
+  Env.vars["TERM"] = "xterm-256color"
+  SlowTerminal { byte_time: 200us }
+}
+
+test "Ctrl-Z late in the countdown stops the game there, however late the shell appears" {
+  set_time_limit(120s)
+  var plan = Plan {}
+  plan.press(15s, "\r")
+  plan.press(2800ms, ctrl_z)
+  plan.now += 200ms
+  plan.press_each(200ms, warm_up[..10])
+  plan.fg(30s)
+  plan.now += 200ms  // the rest of the countdown
+  plan.press_each(200ms, warm_up)
+
+  var game = App { pace: 60 }
+  _ = with Stdout = slow_terminal() { plan.run(edit game) }
+  report = report_words(game)
+  expect report.contains("4th in 0:32.80 60 wpm 0 wrong keys 0 rushed keys")
+  expect report.contains("You set a first record")
 }
