@@ -284,7 +284,7 @@ Shell is ScreenIo {
 
   fn suspend(self) -> ScreenIo.suspend {
     now = Clock.monotonic()
-    fg = @fg_times.first_where(time => time >= now) else panic("the game was left in the shell")
+    fg = @fg_times.first_where(time => time > now) else panic("the game was left in the shell")
     if tasks.sleep(fg - now) is :woke { :resumed } else { :canceled }
   }
 }
@@ -571,4 +571,25 @@ test "Ctrl-Z late in the countdown stops the game there, however late the shell 
   report = report_words(game)
   expect report.contains("4th in 0:32.80 60 wpm 0 wrong keys 0 rushed keys")
   expect report.contains("You set a first record")
+}
+
+test "no key after Ctrl-Z costs any time or a second fg, however late the shell appears" {
+  set_time_limit(120s)
+  var plan = plan_to_gun()
+  plan.press_each(200ms, warm_up[..50])
+  plan.press(200ms, ctrl_z)
+
+  // How far behind the terminal is comes and goes, so a stall makes sure that the shell is late.
+  pressed = Clock.monotonic() + plan.now
+  stalling = SlowTerminal { ..slow_terminal(), stall: (pressed - 1s, pressed + 4s) }
+  plan.press(3s, each(ctrl_z, "\x1b[A", "fg\r"))
+  plan.fg(30s)
+  plan.press_each(200ms, warm_up[50..])
+
+  var game = App { pace: 60 }
+  _ = with Stdout = stalling { plan.run(edit game) }
+  race = game.heat?.race else panic("the race was given up")
+  expect race.footfalls[50].time == 10400ms and race.footfalls[50].at == 50
+  expect report_words(game)
+    .contains("4th in 0:33.00 60 wpm 0 wrong keys 0 rushed keys 0 warnings No record: paused")
 }
