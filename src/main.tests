@@ -593,3 +593,42 @@ test "no key after Ctrl-Z costs any time or a second fg, however late the shell 
   expect report_words(game)
     .contains("4th in 0:33.00 60 wpm 0 wrong keys 0 rushed keys 0 warnings No record: paused")
 }
+
+// Ctrl-Z is followed by any input or another Ctrl-Z (none), each after so many units of 20 ms.
+type Visit { strays: [(Input?, u8); 3], ends_with_ctrl_c: Bool }
+
+// A key of the race comes `gap` units of 2 ms after the last, or after `fg`. So does a Ctrl-Z
+// before it.
+type KeyAfterVisit { visit: Visit?, gap: u8 }
+
+test "from Ctrl-Z until fg no time counts and nobody moves, whatever is typed and however late" (
+  keys: [KeyAfterVisit; 8],
+  gun: u8,
+  slowness: Slowness,
+  pass_ms: u8,
+) {
+  shrink_window()
+  var plan = Plan {}, race_time = -4ms * Int(gun), times = List<Duration>(), has_stood_still = false
+  var game = short_heat(-race_time)
+  for key in keys {
+    gap = 1ms + 2ms * Int(key.gap)
+    if key.visit is some(visit) {
+      plan.press(gap, ctrl_z)
+      race_time += gap
+      if race_time >= 0s { has_stood_still = true }
+      for (stray, wait) in visit.strays { plan.press(20ms * Int(wait), stray?.bytes else ctrl_z) }
+      if visit.ends_with_ctrl_c { plan.press(0s, "\x03") }
+      plan.fg(1m)
+    }
+
+    plan.press(gap, short_passage[times.size..times.size + 1])
+    race_time += gap
+    if race_time >= 0s { times.push(race_time) }
+  }
+
+  _ = with Stdout = slowness.terminal() { plan.run(edit game, 1ms * Int(pass_ms)) }
+  heat = game.heat else panic("the race was given up")
+  expect heat.race.footfalls.map(footfall => footfall.time) == times
+  expect heat.race.steps == times.size and heat.paused_at is none
+  expect heat.race.was_paused == has_stood_still
+}
