@@ -19,7 +19,8 @@ Each holds in all three leagues.
 11. Two games that share a book never lose each other's records or counts.
 12. A file that the game can't read as a book is never changed.
 13. Time spent paused never counts in my time or my words a minute, and no rival moves during it.
-14. A race in which I paused never sets a record.
+    From Ctrl-Z until I'm back, no time counts and nobody moves.
+14. A race in which I paused, or that stood still after the gun, never sets a record.
 15. A slow terminal or a screen that's behind never changes what my keys do.
 
 ## Other rules
@@ -35,7 +36,9 @@ Each holds in all three leagues.
   up becomes the new rhythm after five keys.
 - Every keystroke is a footfall, so a wrong key can be a burst, and helps to set the rhythm.
 - A race has no top speed.
-- Ctrl-Z stops the clock and the rivals until the game is resumed. A race that Tab paused stays paused.
+- Ctrl-Z stops the clock and the rivals when I press it, however late the shell appears. Until the game
+  is resumed it ignores every key, even Esc, Ctrl-C and another Ctrl-Z, so one `fg` brings me back. Where
+  it can't be suspended, it goes on by itself. A race that Tab paused stays paused.
 - Tab pauses from the gun to the end of the race, and the screen offers it only while it would. The next
   character ends the pause, as a footfall at the time where the clock stopped. Esc, Ctrl-C and Ctrl-Z
   still work in a pause, and nothing else does.

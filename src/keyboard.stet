@@ -19,18 +19,19 @@ const nudge = "\x1b[I"
 // The keys that one read of the terminal gave, and when by the game's clock.
 data Arrival { input: ScreenIo.read, time: Time }
 
-locked port Input = Inbox { add, next, now, latest, resume_from }
+locked port Input = Inbox { add, add_and_stop, is_stopped, resume, next, now }
 
 type Inbox {
   changes: tasks.Notify,
   origin: MonotonicTime,  // when the game's clock began
-  away: Duration = 0s,
+  away: Duration = 0s,  // how long Ctrl-Z has stopped it, as of the last time that it went on
+  stopped_at: Duration? = none,  // when Ctrl-Z arrived, until the game is resumed
   waiting: Deque<Arrival> = Deque(),
   handling: Time? = none,  // the time of the input that the game took, until it asks for more
 }
 
 fn Inbox.clock(self) -> Time {
-  Time { now: Clock.monotonic() - @origin - @away, away: @away }
+  Time { now: @stopped_at else (Clock.monotonic() - @origin - @away), away: @away }
 }
 
 fn Inbox.add(edit self, take input: ScreenIo.read) {
@@ -39,6 +40,9 @@ fn Inbox.add(edit self, take input: ScreenIo.read) {
 }
 
 fn Inbox.next(edit self) -> ScreenIo.read? {
+  // A game that asks for more after Ctrl-Z isn't going to be suspended, as when its view panicked.
+  if @waiting.is_empty() { @resume() }
+
   arrival = @waiting.pop_front()
   @handling = arrival?.time
   arrival?.input
@@ -47,14 +51,16 @@ fn Inbox.next(edit self) -> ScreenIo.read? {
 // The game's time never gets past input that it hasn't finished with.
 fn Inbox.now(self) -> Time { @handling else @waiting.first()?.time else @clock() }
 
-fn Inbox.latest(self) -> Duration { (@waiting.last()?.time else @now()).now }
+// The clock stops at the very time that these keys are given.
+fn Inbox.add_and_stop(edit self, take keys: List<u8>) {
+  @stopped_at = @clock().now
+  @add(:bytes(keys))
+}
 
-// Leaves out all the time that has passed since `time`.
-fn Inbox.resume_from(edit self, time: Duration) {
-  @away = Clock.monotonic() - @origin - time
-  for index in 0..@waiting.size {
-    @waiting[index].time.now = min(@waiting[index].time.now, time)
-  }
+fn Inbox.is_stopped(self) -> Bool { @stopped_at is not none }
+
+fn Inbox.resume(edit self) {
+  if @stopped_at.take() is some(stop) { @away = Clock.monotonic() - @origin - stop }
 }
 
 type TimedScreen { changes: tasks.Notify }
@@ -68,9 +74,8 @@ TimedScreen is ScreenIo {
   }
 
   fn suspend(self) -> ScreenIo.suspend {
-    stopped = Input.latest()
     outcome = ScreenIo.suspend()
-    if outcome is :resumed { Input.resume_from(stopped) }
+    Input.resume()
     outcome
   }
 }
@@ -104,29 +109,42 @@ fn play<S: Copy + Owned>(
   (state, ending)
 }
 
+fn new_parser() -> tui.InputParser { tui.InputParser.new(ui.Options {}.max_paste_bytes) }
+
 fn listen() {
   // Only the silence after it tells Esc from the start of another key, so that's timed here too.
-  var parser = tui.InputParser.new(ui.Options {}.max_paste_bytes)
+  var parser = new_parser()
   loop {
     match tasks.limit_waits(parser.next_timeout() else forever, () => ScreenIo.read(read_size)) {
-      :bytes(bytes) => parser.push(bytes)
+      :bytes(bytes) => if not Input.is_stopped() { parser.push(bytes) }
       :timed_out => parser.flush()
       else => break
     }
 
-    var keys = List<u8>()
-    while parser.next() is some(event) {
-      if event is not :key(:char(_), :plain) | :paste(_) | :unknown(_) { keys.extend(nudge) }
-      keys.extend(unmistakable(event, parser.last_bytes()))
-    }
-
-    if not keys.is_empty() { Input.add(:bytes(keys)) }
+    pass_on_keys(edit parser)
   }
 
   Input.add(:closed)
 
   // Returning would cancel the game, which may have input left to handle.
   _ = tasks.sleep(forever)
+}
+
+// Ctrl-Z stops the clock here, however late the game gets to it. Input is then dropped until the
+// game is resumed, since on a quick terminal it would have gone to the shell.
+fn pass_on_keys(edit parser: tui.InputParser) {
+  var keys = List<u8>()
+  while parser.next() is some(event) {
+    if event is not :key(:char(_), :plain) | :paste(_) | :unknown(_) { keys.extend(nudge) }
+    keys.extend(unmistakable(event, parser.last_bytes()))
+    if event is :key(:char('z'), :ctrl) {
+      Input.add_and_stop(keys)
+      parser = new_parser()
+      return
+    }
+  }
+
+  if not keys.is_empty() { Input.add(:bytes(keys)) }
 }
 
 // `ui.run` parses the input again, at its own pace. So it's given only bytes that mean the same

@@ -155,7 +155,7 @@ test "Ctrl-Z waits for the frames on their way, and none lands in the shell" (sl
   run_as_written()
   Stdin.after(1s, "\r")
   Stdin.after(1100ms, "\x1a")
-  Stdin.after(2s, "\x03")
+  for second in 2..120 { Stdin.after(1s * second, "\x03") }  // None counts until the game is back.
   with Stdout = slowness.terminal() { expect main() == 130 }
   expect last_screen().text().contains("On your marks")
 
@@ -214,7 +214,7 @@ test "Ctrl-Z stops the clock until the game is resumed, in any window" {
   _ = run_slowly(edit app, each(0ms, 40ms))
 
   heat = app.heat else panic("the race was given up")
-  expect heat.race.footfalls.map(footfall => footfall.time) == [200ms, 300ms, 700ms]
+  expect heat.race.footfalls.map(footfall => footfall.time) == [200ms, 700ms]
 }
 
 test "when the input ends, the keys before that still count" {
@@ -631,4 +631,23 @@ test "from Ctrl-Z until fg no time counts and nobody moves, whatever is typed an
   expect heat.race.footfalls.map(footfall => footfall.time) == times
   expect heat.race.steps == times.size and heat.paused_at is none
   expect heat.race.was_paused == has_stood_still
+}
+
+test "a view that panics at Ctrl-Z doesn't leave the game deaf" {
+  run_as_written()
+  sim.allow_panics(1)
+  Stdin.after(1s, ctrl_z)
+  Stdin.after(5s, "\x03")
+  var state = 0
+  (ending, _) = terminal.full_screen(time_to_stop, screen => with ScreenIo = screen.io() {
+    keyboard.run(edit state, (edit _draft, _, edit provider) => with ui.View = edit provider {
+      ui.intercept_keys(event => if event is :key(:char('z'), :ctrl) {
+        panic("a bug")
+      } else {
+        false
+      })
+    })
+  })
+
+  expect ending == :interrupted
 }
