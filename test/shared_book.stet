@@ -19,7 +19,29 @@ table Owner | id: Int {
 
 data Access { owner: Owner, mode: Int }
 
-data Setup { folder: Access, book: Access }
+// How the game is told of the book. The link is in another folder.
+type Route = direct | by_link
+
+data Setup { folder: Access, book: Access?, route: Route, is_privileged: Bool }
+
+fn accesses(modes: [Int]) -> List<Access> {
+  Owner.all.flat_map(owner => modes.map(mode => Access { owner, mode }))
+}
+
+fn all_setups() -> List<Setup> {
+  var setups = List<Setup>()
+  for folder in accesses([0o755, 0o777, 0o1777]) {
+    for is_privileged in [false, true] {
+      // A link to a missing book is left out, since README.md says that its warning is wrong.
+      setups.push(Setup { folder, book: none, route: :direct, is_privileged })
+      for book in accesses([0o444, 0o666]) {
+        for route in Route.all { setups.push(Setup { folder, book, route, is_privileged }) }
+      }
+    }
+  }
+
+  setups
+}
 
 fn Access.apply(self, path: Path) {
   file_details.chown(path, @owner.id, @owner.id)
@@ -45,7 +67,7 @@ fn read_until(terminal: net.Conn, text: Str) -> List<u8> {
   output
 }
 
-fn start(book: Path) -> exec.Child {
+fn start(book: Str, is_privileged: Bool) -> exec.Child {
   program = settings.text("PROGRAM") else panic("PROGRAM isn't set")
   options = exec.Start {
     input: :terminal,
@@ -55,24 +77,32 @@ fn start(book: Path) -> exec.Child {
     input_permit: exec.any_input(),
   }
 
-  // It's still root, but with no privilege that overrides file modes.
+  // Either way it's root, but it may have no privilege that overrides file modes.
+  rights = exec.any_argument(if is_privileged { "+all" } else { "-all" })
+  (game, file) = (exec.any_argument(program), exec.any_argument(book))
   :started(child) = exec.start(
-    "setpriv --bounding-set=-all --inh-caps=-all {exec.any_argument(program)} --book {exec.any_argument(book.display())}",
+    "setpriv --inh-caps=-all --bounding-set={rights} {game} --book {file}",
     options,
   ) else panic("it didn't start")
   child
 }
 
 // The lobby has to warn just when the save will fail, and find that out without changing anything.
-fn check(setup: Setup, folder: Path) {
+fn check(setup: Setup, number: Int) {
+  folder: Path = "./{number}"
   book: Path = "{folder}/book"
   io.make_folders(folder)
-  make_book(book)
-  setup.book.apply(book)
+  if setup.book is some(access) {
+    make_book(book)
+    access.apply(book)
+  }
+
   setup.folder.apply(folder)
   (before, names) = (io.stat(book), io.list_names(folder))
 
-  child = start(book)
+  file_details.make_symlink_below(io.Folder.open_to_edit("."), "link{number}", "{number}/book")
+  name = if setup.route == :by_link { "link{number}" } else { "{number}/book" }
+  child = start(name, setup.is_privileged)
   terminal = Exec.stream(child, :input) else panic("it has no terminal")
   has_warned = read_until(terminal, "record book").contains(styles.not_saving)
   if io.stat(book) != before or io.list_names(folder) != names {
@@ -100,10 +130,6 @@ fn main() {
     return
   }
 
-  setup = Setup {
-    folder: Access { owner: :other, mode: 0o1777 },
-    book: Access { owner: :other, mode: 0o666 },
-  }
-
-  check(setup, "shared")
+  setups = all_setups()
+  _ = tasks.map_index(setups.size, max_tasks: 20, index => check(setups[index], index))
 }
