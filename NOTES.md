@@ -79,6 +79,8 @@ Each holds in all three leagues.
 - A game reads the book when it starts and when a race ends, and sees another game's results then.
 - A result that can't be saved isn't kept for later, and the next race tries the file again. If the
   book can't even be read, the report makes no comparison with a record.
-- The lobby says from the start if the book can't be read or written. A full disk shows only once a
-  save has failed. A save gives up if another game holds the file for three seconds.
+- The lobby says from the start if the book can't be read or saved, and starting the game never changes
+  a book. A full disk shows only once a save has failed. So, outside Linux, may another user's book in a
+  folder such as /tmp, where only its owner may replace it.
+- A save gives up if another game holds the file for three seconds.
 - A book that has been edited by hand counts as damaged. The folder for `--book` has to exist.

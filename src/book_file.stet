@@ -3,6 +3,7 @@ import bytes { Bytes }
 import crc
 import file_details
 import io
+import unix { FileControl, FileInfo }
 import ./book { Book, adds_only, keeps_records }
 import ./league { League }
 import ./passages
@@ -71,12 +72,26 @@ pub fn read(file: Path) -> Saved {
   decode(opened.read_all(max_bytes)) else fail NotABook {}
 }
 
+// Whether the folder won't let this user replace the file, as /tmp won't if it's someone else's.
+// That depends on their privileges too, so the system is asked, by an rmdir. That can't remove a
+// file, and Linux tests the right to remove the name before it sees that it isn't a folder.
+fn is_pinned(file: Path) -> Bool {
+  target = file_details.resolve_link(file)
+  target.name() is some(name)
+    and FileInfo.open_parent(target, :manage) is :ok(folder)
+    and FileControl.remove_folder_in(folder, name.bytes) is :failed(:denied)
+}
+
 data Untouched {}
 
 // Whether a save looks likely to work. It goes as far as taking its turn, and changes nothing.
 pub fn is_writable(file: Path) -> Bool {
   {
-    if io.exists(file) { _ = io.open_to_write(file, create: false) }
+    if io.exists(file) {
+      _ = io.open_to_write(file, create: false)
+      if is_pinned(file) { return false }
+    }
+
     io.update(file, max_bytes, max_wait, _ => fail Untouched {})
   } catch e {
     return e is Untouched(_)

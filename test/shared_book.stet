@@ -131,5 +131,5 @@ fn main() {
   }
 
   setups = all_setups()
-  _ = tasks.map_index(setups.size, max_tasks: 20, index => check(setups[index], index))
+  _ = tasks.map_index(setups.size, max_tasks: 10, index => check(setups[index], index))
 }
