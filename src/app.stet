@@ -7,6 +7,7 @@ import ./passages
 import ./race { Race }
 import ./record { Comparison }
 import ./report
+import ./rhythm { Rest }
 import ./rivals { Pace, fastest_pace, slowest_pace }
 
 pub const countdown = 3s
@@ -117,8 +118,13 @@ pub fn Heat.strike(edit self, key: Char, time: Time) {
       and last.stride.rest == now - (old @paused_at else now) + (time.away - old @away)
   }
 
-  // However the clock was stopped, a key is judged by all the time since the one before.
-  claim if now >= @gun and (old @race).status() == :walking {
+  // However the clock was stopped, a key is judged by all the time since the one before. This asks
+  // only that the clocks start at zero, never go back and stay within what a Duration can hold.
+  claim if (old @race).status() == :walking
+      and 0s <= old @gun
+      and old @gun + (old @race).last_time() <= (old @paused_at else now) <= now
+      and 0s <= old @away <= time.away
+      and now + time.away < forever {
     @last_key_in_real_time() == now + time.away
       and @race.footfalls.last() is some(last)
       and last.stride.gap + last.stride.rest == now + time.away - (old self).last_key_in_real_time()
@@ -137,8 +143,8 @@ pub fn Heat.strike(edit self, key: Char, time: Time) {
       }
   }
 
-  paused = time.now - (@paused_at.take() else time.now)
-  away = time.away - replace(edit @away, time.away)
+  paused: Rest = time.now - (@paused_at.take() else time.now)
+  away: Rest = time.away - replace(edit @away, time.away)
   @gun += paused
   @race.strike(key, time.now - @gun, rest: paused + away)
 }
