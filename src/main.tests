@@ -277,20 +277,70 @@ test "the clock stops as Tab arrives, however long a frame takes to work out" (
 }
 
 // A shell in which `fg` is run at each of these times. It fails a game that needs one more.
-type Shell { fg_times: List<MonotonicTime> }
+// If there's no shell, std waits a second for the game to be stopped, and then goes on.
+type Shell { exists: Bool, fg_times: List<MonotonicTime> }
 
 Shell is ScreenIo {
   forward size, palette, is_full_screen, hold, release, draw, write, read, wait_for_resize
 
   fn suspend(self) -> ScreenIo.suspend {
+    if not @exists { return ScreenIo.suspend() }
+
     now = Clock.monotonic()
     fg = @fg_times.first_where(time => time > now) else panic("the game was left in the shell")
     if tasks.sleep(fg - now) is :woke { :resumed } else { :canceled }
   }
 }
 
+locked port Line = TypedLine { set_held, is_held, add, take_ready }
+
+// Input that the terminal has, and hasn't given to the game.
+type TypedLine { changes: tasks.Notify, is_holding: Bool = false, keys: List<u8> = [] }
+
+fn TypedLine.set_held(edit self, is_held: Bool) {
+  @is_holding = is_held
+  @changes.wake_all()
+}
+
+fn TypedLine.is_held(self) -> Bool { @is_holding }
+
+fn TypedLine.add(edit self, typed: [u8]) { @keys.extend(typed) }
+
+fn TypedLine.take_ready(edit self) -> List<u8>? {
+  if @is_holding or @keys.is_empty() { none } else { replace(edit @keys, []) }
+}
+
+// A game that suspends itself puts the terminal back to reading whole lines. So the terminal holds
+// what's typed, and gives it all at once when the game is back.
+type LineMode { changes: tasks.Notify }
+
+LineMode is ScreenIo {
+  forward size, palette, is_full_screen, hold, release, draw, write, wait_for_resize
+
+  fn read(self, max_bytes: Size) -> ScreenIo.read {
+    loop {
+      (input, held) = tasks.race(
+        () => ScreenIo.read(max_bytes),
+        () => @changes.wait_for_item(() => Line.take_ready()),
+      )
+      if held is :ok(keys) {
+        return :bytes(if input is :bytes(typed) { keys + typed } else { keys })
+      }
+
+      if input is :bytes(typed) and Line.is_held() { Line.add(typed) } else { return input }
+    }
+  }
+
+  fn suspend(self) -> ScreenIo.suspend {
+    Line.set_held(true)
+    outcome = ScreenIo.suspend()
+    Line.set_held(false)
+    outcome
+  }
+}
+
 // What a player does, from the start of the game. `now` is when they last did something.
-type Plan { now: Duration = 0s, fg_times: List<Duration> = [] }
+type Plan { has_shell: Bool = true, now: Duration = 0s, fg_times: List<Duration> = [] }
 
 fn Plan.press(edit self, gap: Duration, keys: [u8]) {
   @now += gap
@@ -306,20 +356,24 @@ fn Plan.fg(edit self, gap: Duration) {
   @fg_times.push(@now)
 }
 
-// Runs the game as `run_slowly` does, but under a shell and with a book, and ends it with Ctrl-C.
+// Runs the game as `run_slowly` does, but with the plan's shell and a book, and ends it with
+// Ctrl-C.
 fn Plan.run(self, edit app: App, pass_time: Duration = 0s) -> ui.Ending {
   run_as_written()
   sim.set_max_delay(0ms)
   Stdin.after(@now + 100ms, "\x03")
   start = Clock.monotonic()
-  shell = Shell { fg_times: @fg_times.map(time => start + time) }
+  shell = Shell { exists: @has_shell, fg_times: @fg_times.map(time => start + time) }
+  changes = tasks.Notify.new()
   terminal.full_screen(time_to_stop, screen => with ScreenIo = screen.io() {
-    with ScreenIo = shell {
-      keyboard.run(edit app, (edit draft, time, edit provider) => with ui.View = edit provider {
-        _ = tasks.sleep(pass_time)
-        view.show(edit draft, time)
-        saving.save_result(edit draft, Place { file: "book", folder: none })
-      })
+    with ScreenIo = shell, Line = TypedLine { changes } {
+      with ScreenIo = LineMode { changes } {
+        keyboard.run(edit app, (edit draft, time, edit provider) => with ui.View = edit provider {
+          _ = tasks.sleep(pass_time)
+          view.show(edit draft, time)
+          saving.save_result(edit draft, Place { file: "book", folder: none })
+        })
+      }
     }
   }).0
 }
@@ -331,8 +385,8 @@ const warm_up = passages.all[0].text
 const ctrl_z = "\x1a"
 
 // Starts The Warm-Up from the lobby, and waits for the gun.
-fn plan_to_gun() -> Plan {
-  var plan = Plan {}
+fn plan_to_gun(has_shell: Bool = true) -> Plan {
+  var plan = Plan { has_shell }
   plan.press(1s, "\r")
   plan.now += app.countdown
   plan
@@ -631,6 +685,126 @@ test "from Ctrl-Z until fg no time counts and nobody moves, whatever is typed an
   expect heat.race.footfalls.map(footfall => footfall.time) == times
   expect heat.race.steps == times.size and heat.paused_at is none
   expect heat.race.was_paused == has_stood_still
+}
+
+// Plays against the slowest rivals, in Club.
+fn Plan.play(self) -> App {
+  shrink_window()
+  var game = App { pace: 5 }
+  _ = @run(edit game)
+  game
+}
+
+fn App.expect_heat(self) -> Heat { @heat else panic("the race was given up") }
+
+fn Heat.steps_to_go(self) -> Int { @race.passage.size - @race.steps }
+
+test "with no shell, Ctrl-Z gets no warning for a steady typist who doesn't look up" {
+  var plan = plan_to_gun(has_shell: false), gap = 200ms
+  for index, key in warm_up.bytes {
+    plan.press(replace(edit gap, 200ms), [key])
+    if index + 1 is 19 | 59 | 104 {
+      plan.press(100ms, ctrl_z)
+      gap = 100ms
+    }
+  }
+
+  race = plan.play().expect_heat().race
+  expect race.status() == :walking and race.warnings.is_empty()
+  expect race.footfalls.size == 164 - 3 * 5 and race.footfalls.all(it => not it.stride.is_burst())
+}
+
+// Presses Ctrl-Z, types four keys at a steady pace, and waits until 200 ms before the next is due.
+fn Plan.type_past_ctrl_z(edit self, keys: Str) {
+  @press(100ms, ctrl_z)
+  @press(100ms, keys[..1])
+  @press_each(200ms, keys[1..])
+  @now += 1100ms
+}
+
+test "with no shell, the right keys don't move me while Ctrl-Z has the clock stopped" {
+  var plan = plan_to_gun(has_shell: false)
+  plan.press_each(200ms, warm_up[..19])
+  plan.type_past_ctrl_z(warm_up[19..23])
+  if each(true, false) {
+    heat = plan.play().expect_heat()
+    expect heat.steps_to_go() == 145 and heat.race.warnings.is_empty()
+  } else {
+    plan.press_each(200ms, warm_up[19..])
+    expect report_words(plan.play())
+      .contains("YOU WON in 0:33.70 58 wpm 0 wrong keys 0 rushed keys 0 warnings No record: paused")
+  }
+}
+
+test "with no shell, wrong keys don't count while Ctrl-Z has the clock stopped" {
+  var plan = plan_to_gun(has_shell: false)
+  for index, key in warm_up.bytes {
+    plan.press(200ms, [key])
+    if index + 1 is 19 | 59 | 104 { plan.type_past_ctrl_z("####") }
+  }
+
+  expect report_words(plan.play())
+    .contains("YOU WON in 0:35.50 55 wpm 0 wrong keys 0 rushed keys 0 warnings No record: paused")
+}
+
+test "with no shell, Esc doesn't give up while Ctrl-Z has the clock stopped" {
+  var plan = plan_to_gun(has_shell: false)
+  plan.press_each(200ms, warm_up[..50])
+  plan.press(200ms, ctrl_z)
+  plan.press(500ms, "\x1b")
+  plan.now += 1500ms
+
+  heat = plan.play().expect_heat()
+  expect heat.is_running(plan.now) and heat.steps_to_go() == 114
+}
+
+test "with no shell, a letter doesn't end Tab's pause while Ctrl-Z has the clock stopped" {
+  var plan = plan_to_gun(has_shell: false)
+  plan.press_each(200ms, warm_up[..50])
+  plan.press(100ms, "\t")
+  plan.press(100ms, ctrl_z)
+  plan.press(500ms, warm_up[50..51])
+  plan.now += 1500ms
+
+  heat = plan.play().expect_heat()
+  expect heat.paused_at is not none and heat.time(plan.now) == 10100ms and heat.steps_to_go() == 114
+}
+
+test "with no shell, Ctrl-Z excuses no later key" {
+  var plan = plan_to_gun(has_shell: false)
+  plan.press_each(200ms, warm_up[..18])
+  plan.press(100ms, ctrl_z)
+  plan.press(2s, warm_up[18..19])
+  plan.press(40ms, warm_up[19..20])
+  plan.press_each(200ms, warm_up[20..])
+
+  report = report_words(plan.play())
+  expect report.contains("YOU WON in 0:33.54 59 wpm 0 wrong keys 1 rushed key 1 warning")
+  expect report.contains("│ the 1 WARNED by judge 1")
+}
+
+test "with no shell, Ctrl-Z in the countdown delays the gun by a second, and costs no record" {
+  var plan = Plan { has_shell: false }
+  plan.press(1s, "\r")
+  plan.press(2800ms, ctrl_z)
+  plan.press_each(200ms, "Keep")
+  plan.now += 400ms  // the rest of that second, and of the countdown
+  plan.press_each(200ms, warm_up)
+
+  report = report_words(plan.play())
+  expect report.contains("YOU WON in 0:32.80 60 wpm 0 wrong keys")
+  expect report.contains("You set a first record")
+}
+
+test "under a shell, a key just after fg counts" {
+  var plan = plan_to_gun()
+  plan.press_each(200ms, warm_up[..19])
+  plan.press(100ms, ctrl_z)
+  plan.fg(10s)
+  plan.press(100ms, warm_up[19..20])
+  plan.press_each(200ms, warm_up[20..])
+  expect report_words(plan.play())
+    .contains("YOU WON in 0:32.80 60 wpm 0 wrong keys 0 rushed keys 0 warnings No record: paused")
 }
 
 test "a view that panics at Ctrl-Z doesn't leave the game deaf" {
