@@ -807,6 +807,66 @@ test "under a shell, a key just after fg counts" {
     .contains("YOU WON in 0:32.80 60 wpm 0 wrong keys 0 rushed keys 0 warnings No record: paused")
 }
 
+// `offsets` says how far into each beat Ctrl-Z is pressed, if it is, in 256ths.
+test "a typist who keeps the beat through any Ctrl-Z never runs, with a shell or without" (
+  offsets: [u8?; 16],
+  beat_units: u8,
+  has_shell: Bool,
+) {
+  shrink_window()
+  (beat, lead_in) = (20ms + 2ms * Int(beat_units), 6)
+  var plan = Plan { has_shell }, back_at = 0s, away = 0s, expected = List<Duration>()
+  for index, offset in List<u8?>.filled(lead_in, none) + offsets {
+    // A key that comes just as the game is back may count or not, so none does. The beat's keys
+    // come at even milliseconds, and Ctrl-Z at odd ones.
+    wait = offset.map(part => 1ms * ((beat.ms() * Int(part) / 256) | 1))
+    if wait is some(gap) and plan.now + gap != back_at {
+      plan.press(gap, ctrl_z)
+      if plan.now > back_at {
+        back_at = plan.now + 1s
+        away += 1s
+        plan.fg_times.push(back_at)
+      }
+    }
+
+    plan.press(beat * (index + 1) - plan.now, "#")
+    if plan.now > back_at { expected.push(plan.now - away) }
+  }
+
+  plan.now += 1s
+  var game = short_heat(0s)
+  _ = plan.run(edit game)
+  footfalls = game.expect_heat().race.footfalls
+  expect footfalls.all(footfall => not footfall.stride.is_burst())
+  expect footfalls.map(footfall => footfall.time) == expected
+}
+
+// Ctrl-Z, after a Tab or not, and then any input, each after so many milliseconds.
+type Stop { follows_tab: Bool, strays: [(Input, u8); 3] }
+
+test "with no shell, nothing that's typed in the second after Ctrl-Z does anything" (
+  stops: [Stop; 3],
+  slowness: Slowness,
+  pass_ms: u8,
+) {
+  shrink_window()
+  var plan = Plan { has_shell: false }
+  for index, stop in stops {
+    plan.press(200ms, short_passage[index..index + 1])
+    if stop.follows_tab { plan.press(100ms, "\t") }
+    plan.press(100ms, ctrl_z)
+    for (stray, wait) in stop.strays { plan.press(1ms * Int(wait), stray.bytes) }
+    plan.now += 40s  // The slowest terminal has caught up by then.
+  }
+
+  var game = short_heat(0s)
+  ending = with Stdout = slowness.terminal() { plan.run(edit game, 1ms * Int(pass_ms)) }
+  heat = game.expect_heat()
+  expect ending == :interrupted
+  expect heat.race.footfalls.map(footfall => footfall.key) == short_passage[..3].char_list()
+  expect (heat.paused_at is not none) == stops[2].follows_tab
+}
+
 test "a view that panics at Ctrl-Z doesn't leave the game deaf" {
   run_as_written()
   sim.allow_panics(1)
