@@ -42,6 +42,18 @@ test "the terminal is put back after SIGTERM" {
   expect Terminal.mode is :normal and Signals.exit_signal == :term
 }
 
+// That's what a terminal sends for Ctrl-\, once the game has let go of it.
+test "SIGQUIT ends the game, unless Ctrl-Z has the clock stopped" {
+  run_as_written()
+  sim.set_max_delay(0ms)
+  (at, quits) = each((500ms, true), (1500ms, false), (2500ms, true))
+  Stdin.after(1s, ctrl_z)
+  Signals.after(at, :quit)
+  Stdin.after(3s, "q")
+  expect (main() == 0) != quits
+  expect Terminal.mode is :normal and Signals.exit_signal == if quits { some(:quit) } else { none }
+}
+
 test "it says so if there's no terminal" {
   Terminal.attached = false
   expect main() == 1 and Log.lines.any(line => line.contains("can't use the terminal"))
@@ -311,7 +323,7 @@ fn TypedLine.take_ready(edit self) -> List<u8>? {
 }
 
 // A game that suspends itself puts the terminal back to reading whole lines. So the terminal holds
-// what's typed, and gives it all at once when the game is back.
+// what's typed, and gives it all at once when the game is back. Ctrl-D ends one read.
 type LineMode { changes: tasks.Notify }
 
 LineMode is ScreenIo {
@@ -327,7 +339,10 @@ LineMode is ScreenIo {
         return :bytes(if input is :bytes(typed) { keys + typed } else { keys })
       }
 
-      if input is :bytes(typed) and Line.is_held() { Line.add(typed) } else { return input }
+      if not Line.is_held() { return input }
+      :bytes(typed) = input else return input
+      if typed == ctrl_d.bytes { return :closed }
+      Line.add(typed)
     }
   }
 
@@ -382,6 +397,7 @@ fn Plan.run(self, edit app: App, pass_time: Duration = 0s) -> ui.Ending {
 fn shrink_window() { (Terminal.columns, Terminal.rows) = (20, 2) }
 
 const warm_up = passages.all[0].text
+const ctrl_d = "\x04"
 const ctrl_z = "\x1a"
 
 // Starts The Warm-Up from the lobby, and waits for the gun.
@@ -768,6 +784,16 @@ test "with no shell, a letter doesn't end Tab's pause while Ctrl-Z has the clock
 
   heat = plan.play().expect_heat()
   expect heat.paused_at is not none and heat.time(plan.now) == 10100ms and heat.steps_to_go() == 114
+}
+
+test "with no shell, Ctrl-D doesn't quit while Ctrl-Z has the clock stopped" {
+  var plan = plan_to_gun(has_shell: false)
+  plan.press(100ms, ctrl_z)
+  plan.press(200ms, ctrl_d)
+  plan.press(200ms, "#")
+  plan.press(1s, "K")
+  footfalls = plan.play().expect_heat().race.footfalls
+  expect footfalls.map(footfall => (footfall.key, footfall.time)) == [(Char('K'), 500ms)]
 }
 
 test "with no shell, Ctrl-Z excuses no later key" {
