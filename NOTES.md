@@ -8,7 +8,7 @@ Each holds in all three leagues.
 3. I'm disqualified when three different judges have warned me, and never otherwise.
 4. A steady rhythm is never called running, however fast it is, even with a late start and two pauses
    in any nine gaps. More pauses than that may become the new rhythm. It's never called running because
-   I paused, whichever way I paused.
+   I paused, whichever way I paused, and whether or not the game can be suspended.
 5. A rival between me and a judge hides me from that judge.
 6. Once I've finished or been disqualified, no key changes my result.
 7. The report names every word in which I broke stride, and no other.
@@ -22,6 +22,8 @@ Each holds in all three leagues.
     From Ctrl-Z until I'm back, no time counts and nobody moves.
 14. A race in which I paused, or that stood still after the gun, never sets a record.
 15. A slow terminal or a screen that's behind never changes what my keys do.
+16. No key that I type while Ctrl-Z has the clock stopped is a footfall, gives up the race or ends a
+    pause, then or later.
 
 ## Other rules
 - The gun goes three seconds after Enter, and keys before it are ignored.
@@ -37,8 +39,11 @@ Each holds in all three leagues.
 - Every keystroke is a footfall, so a wrong key can be a burst, and helps to set the rhythm.
 - A race has no top speed.
 - Ctrl-Z stops the clock and the rivals when I press it, however late the shell appears. Until the game
-  is resumed it ignores every key, even Esc, Ctrl-C and another Ctrl-Z, so one `fg` brings me back. Where
-  it can't be suspended, it goes on by itself. A race that Tab paused stays paused.
+  is resumed it ignores every key, even Esc, Ctrl-C and another Ctrl-Z, so one `fg` brings me back. Keys
+  that the shell left unread are ignored too. A race that Tab paused stays paused.
+- Where the game can't be suspended, Ctrl-Z stops the clock for about a second, and the game then goes on
+  by itself. It ignores every key of that second, except that Ctrl-C may quit. A key that comes just as
+  it goes on may be counted or ignored.
 - Tab pauses from the gun to the end of the race, and the screen offers it only while it would. The next
   character ends the pause, as a footfall at the time where the clock stopped. Esc, Ctrl-C and Ctrl-Z
   still work in a pause, and nothing else does.

@@ -19,13 +19,14 @@ const nudge = "\x1b[I"
 // The keys that one read of the terminal gave, and when by the game's clock.
 data Arrival { input: ScreenIo.read, time: Time }
 
-locked port Input = Inbox { add, add_and_stop, is_stopped, resume, next, now }
+locked port Input = Inbox { add, add_and_stop, is_stopped, come_back, is_back, resume, next, now }
 
 type Inbox {
   changes: tasks.Notify,
   origin: MonotonicTime,  // when the game's clock began
   away: Duration = 0s,  // how long Ctrl-Z has stopped it, as of the last time that it went on
-  stopped_at: Duration? = none,  // when Ctrl-Z arrived, until the game is resumed
+  stopped_at: Duration? = none,  // when Ctrl-Z arrived, until the clock goes on
+  has_come_back: Bool = false,  // the game is ready to go on, once old input has been dropped
   waiting: Deque<Arrival> = Deque(),
   handling: Time? = none,  // the time of the input that the game took, until it asks for more
 }
@@ -41,7 +42,7 @@ fn Inbox.add(edit self, take input: ScreenIo.read) {
 
 fn Inbox.next(edit self) -> ScreenIo.read? {
   // A game that asks for more after Ctrl-Z isn't going to be suspended, as when its view panicked.
-  if @waiting.is_empty() { @resume() }
+  if @waiting.is_empty() { @come_back() }
 
   arrival = @waiting.pop_front()
   @handling = arrival?.time
@@ -59,7 +60,16 @@ fn Inbox.add_and_stop(edit self, take keys: List<u8>) {
 
 fn Inbox.is_stopped(self) -> Bool { @stopped_at is not none }
 
+fn Inbox.come_back(edit self) {
+  if not @is_stopped() or @has_come_back { return }
+  @has_come_back = true
+  @changes.wake_all()
+}
+
+fn Inbox.is_back(self) -> Bool { @has_come_back }
+
 fn Inbox.resume(edit self) {
+  @has_come_back = false
   if @stopped_at.take() is some(stop) { @away = Clock.monotonic() - @origin - stop }
 }
 
@@ -75,7 +85,7 @@ TimedScreen is ScreenIo {
 
   fn suspend(self) -> ScreenIo.suspend {
     outcome = ScreenIo.suspend()
-    Input.resume()
+    Input.come_back()
     outcome
   }
 }
@@ -89,7 +99,7 @@ pub fn run<S: Copy + Owned>(
   changes = tasks.Notify.new()
   (_, (last_state, ending)) = with Input = Inbox { changes, origin: Clock.monotonic() } {
     tasks.race(
-      () => cores.each(2, core => if core == 1 { listen() }),
+      () => cores.each(2, core => if core == 1 { listen(changes) }),
       () => with ScreenIo = TimedScreen { changes } { play(state, view) },
     )
   }
@@ -111,17 +121,21 @@ fn play<S: Copy + Owned>(
 
 fn new_parser() -> tui.InputParser { tui.InputParser.new(ui.Options {}.max_paste_bytes) }
 
-fn listen() {
+fn listen(changes: tasks.Notify) {
   // Only the silence after it tells Esc from the start of another key, so that's timed here too.
   var parser = new_parser()
   loop {
     match tasks.limit_waits(parser.next_timeout() else forever, () => ScreenIo.read(read_size)) {
-      :bytes(bytes) => if not Input.is_stopped() { parser.push(bytes) }
+      :bytes(bytes) => parser.push(bytes)
       :timed_out => parser.flush()
       else => break
     }
 
     pass_on_keys(edit parser)
+    if Input.is_stopped() {
+      drop_input_until_back(changes)
+      Input.resume()
+    }
   }
 
   Input.add(:closed)
@@ -130,8 +144,25 @@ fn listen() {
   _ = tasks.sleep(forever)
 }
 
-// Ctrl-Z stops the clock here, however late the game gets to it. Input is then dropped until the
-// game is resumed, since on a quick terminal it would have gone to the shell.
+// While the game is away, the terminal reads whole lines, and holds keys back until the game takes
+// it over again. So this goes on until a read that began after that finds nothing.
+fn drop_input_until_back(changes: tasks.Notify) {
+  while not tasks.is_canceled() {
+    was_back = Input.is_back()
+
+    // The last side starts first, so the read gets whatever is waiting.
+    (_, input) = tasks.race(
+      () => changes.wait_until(() => Input.is_back()),
+      () => ScreenIo.read(read_size),
+    )
+    if was_back and input is not :bytes(_) { return }
+
+    // That may only be Ctrl-D. If the input has really ended, it will say so again.
+    if input is :closed { _ = changes.wait_until(() => Input.is_back()) }
+  }
+}
+
+// Ctrl-Z stops the clock here, however late the game gets to it.
 fn pass_on_keys(edit parser: tui.InputParser) {
   var keys = List<u8>()
   while parser.next() is some(event) {
