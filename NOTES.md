@@ -44,6 +44,7 @@ Each holds in all three leagues.
 - Where the game can't be suspended, Ctrl-Z stops the clock for about a second, and the game then goes on
   by itself. It ignores every key of that second, except that Ctrl-C may quit. A key that comes just as
   it goes on may be counted or ignored.
+- SIGQUIT ends the game, but not while Ctrl-Z has the clock stopped, when it may be a typed Ctrl-\.
 - Tab pauses from the gun to the end of the race, and the screen offers it only while it would. The next
   character ends the pause, as a footfall at the time where the clock stopped. Esc, Ctrl-C and Ctrl-Z
   still work in a pause, and nothing else does.

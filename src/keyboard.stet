@@ -2,6 +2,7 @@
 // task runs while its core works out a frame, and the larger the window, the longer that takes.
 import cores
 import screen_io { ScreenIo }
+import sockets
 import tasks
 import extra/term_ui as ui
 import extra/tui
@@ -97,11 +98,13 @@ pub fn run<S: Copy + Owned>(
   view: concurrent fn(edit S, Time, edit ui.ViewProvider),
 ) -> ui.Ending {
   changes = tasks.Notify.new()
-  (_, (last_state, ending)) = with Input = Inbox { changes, origin: Clock.monotonic() } {
-    tasks.race(
+  (_, (last_state, ending), _) = with Input = Inbox { changes, origin: Clock.monotonic() } {
+    // SIGQUIT is kept from `terminal.full_screen`, which would always end the game.
+    sockets.ignore_signals([:quit], () => sockets.receive_signals([:quit], quits => tasks.race(
       () => cores.each(2, core => if core == 1 { listen(changes) }),
       () => with ScreenIo = TimedScreen { changes } { play(state, view) },
-    )
+      () => wait_for_quit(quits),
+    )))
   }
 
   state = last_state
@@ -117,6 +120,13 @@ fn play<S: Copy + Owned>(
   })
 
   (state, ending)
+}
+
+// While the game is away, the terminal turns Ctrl-\ into SIGQUIT, and that's a key like any other.
+fn wait_for_quit(quits: sockets.SignalQueue) {
+  while quits.next() is some(signal) {
+    if not Input.is_stopped() { return Signals.exit_with_signal(signal) }
+  }
 }
 
 fn new_parser() -> tui.InputParser { tui.InputParser.new(ui.Options {}.max_paste_bytes) }
