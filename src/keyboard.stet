@@ -100,11 +100,17 @@ pub fn run<S: Copy + Owned>(
   changes = tasks.Notify.new()
   (_, (last_state, ending), _) = with Input = Inbox { changes, origin: Clock.monotonic() } {
     // SIGQUIT is kept from `terminal.full_screen`, which would always end the game.
-    sockets.ignore_signals([:quit], () => sockets.receive_signals([:quit], quits => tasks.race(
-      () => cores.each(2, core => if core == 1 { listen(changes) }),
-      () => with ScreenIo = TimedScreen { changes } { play(state, view) },
-      () => wait_for_quit(quits),
-    )))
+    sockets.ignore_signals(
+      [:quit],
+      () => sockets.receive_signals(
+        [:quit],
+        quits => tasks.race(
+          () => cores.each(2, core => if core == 1 { listen(changes) }),
+          () => with ScreenIo = TimedScreen { changes } { play(state, view) },
+          () => wait_for_quit(quits),
+        ),
+      ),
+    )
   }
 
   state = last_state
@@ -161,10 +167,8 @@ fn drop_input_until_back(changes: tasks.Notify) {
     was_back = Input.is_back()
 
     // The last side starts first, so the read gets whatever is waiting.
-    (_, input) = tasks.race(
-      () => changes.wait_until(() => Input.is_back()),
-      () => ScreenIo.read(read_size),
-    )
+    (_, input) =
+      tasks.race(() => changes.wait_until(() => Input.is_back()), () => ScreenIo.read(read_size))
     if was_back and input is not :bytes(_) { return }
 
     // That may only be Ctrl-D. If the input has really ended, it will say so again.
