@@ -1,5 +1,13 @@
 # Notes
 
+## Open question
+Should a gap that Ctrl-Z interrupted count in full toward the rhythm? It does, by the race clock, so it
+has the time both before and after each stop. If most of the last nine gaps are like that, they can become
+a slower rhythm, and a steady key can then be a burst. With no shell, in Olympic at 300 ms a key, ten
+Ctrl-Zs that each came just before a key, two to a gap, earned a warning, and eight didn't. Rule 4 both lets
+that many pauses become the rhythm and says that pausing is safe. Counting only the longest stretch of such a
+gap would settle it, but would change the judging under a shell, which is to stay as it is.
+
 ## Rules that must always hold
 Each holds in all three leagues.
 
