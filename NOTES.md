@@ -1,22 +1,15 @@
 # Notes
 
-## Open question
-Should a gap that Ctrl-Z interrupted count in full toward the rhythm? It does, by the race clock, so it
-has the time both before and after each stop. If most of the last nine gaps are like that, they can become
-a slower rhythm, and a steady key can then be a burst. With no shell, in Olympic at 300 ms a key, ten
-Ctrl-Zs that each came just before a key, two to a gap, earned a warning, and eight didn't. Rule 4 both lets
-that many pauses become the rhythm and says that pausing is safe. Counting only the longest stretch of such a
-gap would settle it, but would change the judging under a shell, which is to stay as it is.
-
 ## Rules that must always hold
 Each holds in all three leagues.
 
 1. Only the right character moves me forward, and it always moves me exactly one step.
 2. I'm warned only for a recorded burst, and only by a judge who had a clear line of sight to it.
 3. I'm disqualified when three different judges have warned me, and never otherwise.
-4. A steady rhythm is never called running, however fast it is, even with a late start and two pauses
-   in any nine gaps. More pauses than that may become the new rhythm. It's never called running because
-   I paused, whichever way I paused, and whether or not the game can be suspended.
+4. A steady rhythm is never called running, however fast it is, even with a late start and two slow
+   gaps in any nine. More slow gaps than that may become the new rhythm. They're measured by the race
+   clock, so one that Ctrl-Z interrupts has the time both before and after. Apart from that, I'm never
+   called running because I stopped the clock, by Tab or Ctrl-Z, with a shell or without.
 5. A rival between me and a judge hides me from that judge.
 6. Once I've finished or been disqualified, no key changes my result.
 7. The report names every word in which I broke stride, and no other.
