@@ -5,6 +5,7 @@ import system { FakeDisk, FakeEnv, FakeLog, FakeStdin, FakeStdout }
 import tasks
 import unix { FakeTerminal }
 import extra/tui
+import /test/screen_text { squeeze }
 import ./app { Heat, Time }
 import ./book { Book }
 import ./passages
@@ -409,7 +410,7 @@ fn plan_to_gun(has_shell: Bool = true) -> Plan {
 }
 
 // The report, with one space for each run of blanks.
-fn report_words(take app: App) -> Text { final_screen(app).words().list().join(" ") }
+fn report_words(take app: App) -> Text { squeeze(final_screen(app)) }
 
 test "going to the shell doesn't get a steady typist disqualified, with Tab or without" {
   set_time_limit(120s)

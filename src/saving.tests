@@ -4,6 +4,7 @@ import sim
 import tasks
 import extra/tui
 import server/scenarios { HostProcess, main_host, read_file_bytes, start_command, write_file }
+import /test/screen_text { squeeze }
 import ./book { Book }
 import ./main
 import ./typist { Script }
@@ -26,7 +27,7 @@ fn shows(game: HostProcess, text: Str) -> Bool {
   scenarios.wait(100ms)
   var pane = tui.Pane.new(80, 24, 0)
   _ = pane.push(game.terminal_output().bytes)
-  pane.frame(0).text().words().list().join(" ").contains(text)
+  squeeze(pane.frame(0).text()).contains(text)
 }
 
 // Starts a race from the lobby, and types all but its last key, which is due when this returns.

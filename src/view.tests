@@ -1,5 +1,6 @@
 // These play the game through a Session, which runs the view with no terminal.
 import extra/tui { Frame }
+import /test/screen_text { squeeze }
 import ./app { Heat, countdown, final_pause }
 import ./book { Book }
 import ./league { League }
@@ -31,7 +32,7 @@ fn Player.frame(edit self) -> Frame {
 fn Player.screen(edit self) -> Text { @frame().text() }
 
 // The screen, with one space for each run of blanks.
-fn Player.screen_words(edit self) -> Text { @screen().words().list().join(" ") }
+fn Player.screen_words(edit self) -> Text { squeeze(@screen()) }
 
 fn Player.wait(edit self, time: Duration) { @session.advance(time) }
 

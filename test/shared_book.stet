@@ -3,7 +3,6 @@
 import exec
 import file_details
 import io
-import net
 import settings
 import tasks
 import unix { Process }
@@ -11,6 +10,9 @@ import /src/book_file { Choice }
 import /src/passages
 import /src/race { Race }
 import /src/styles
+import ./real_game { Game, program }
+
+const time_limit = 1m
 
 table Owner | id: Int {
   player    | 0
@@ -55,36 +57,11 @@ fn make_book(file: Path) {
   _ = book_file.enter(file, race, Choice { league: :club, passage: 0, pace: 5 })
 }
 
-// Reads the program's output until it has `text`, and returns all that it read.
-fn read_until(terminal: net.Conn, text: Str) -> List<u8> {
-  var output = List<u8>()
-  deadline = Clock.monotonic() + 1m
-  while not output.contains(text) {
-    chunk = tasks.limit_waits(deadline - Clock.monotonic(), () => terminal.next()) catch _ { none }
-    output.append(chunk else panic("it didn't show {text}"))
-  }
-
-  output
-}
-
-fn start(book: Str, is_privileged: Bool) -> exec.Child {
-  program = settings.text("PROGRAM") else panic("PROGRAM isn't set")
-  options = exec.Start {
-    input: :terminal,
-    output: :terminal,
-    rows: 24,
-    columns: 80,
-    input_permit: exec.any_input(),
-  }
-
+fn start(book: Str, is_privileged: Bool) -> Game {
   // Either way it's root, but it may have no privilege that overrides file modes.
   rights = exec.any_argument(if is_privileged { "+all" } else { "-all" })
-  (game, file) = (exec.any_argument(program), exec.any_argument(book))
-  :started(child) = exec.start(
-    "setpriv --inh-caps=-all --bounding-set={rights} {game} --book {file}",
-    options,
-  ) else panic("it didn't start")
-  child
+  (game, file) = (exec.any_argument(program()), exec.any_argument(book))
+  real_game.start("setpriv --inh-caps=-all --bounding-set={rights} {game} --book {file}")
 }
 
 // The lobby has to warn just when the save will fail, and find that out without changing anything.
@@ -102,18 +79,16 @@ fn check(setup: Setup, number: Int) {
 
   file_details.make_symlink_below(io.Folder.open_to_edit("."), "link{number}", "{number}/book")
   name = if setup.route == :by_link { "link{number}" } else { "{number}/book" }
-  child = start(name, setup.is_privileged)
-  terminal = Exec.stream(child, :input) else panic("it has no terminal")
-  has_warned = read_until(terminal, "record book").contains(styles.not_saving)
+  game = start(name, setup.is_privileged)
+  has_warned = game.read_until("record book", time_limit).contains(styles.not_saving)
   if io.stat(book) != before or io.list_names(folder) != names {
     panic("starting the game changed something: {setup}")
   }
 
-  terminal.add("\r".bytes)
-  _ = read_until(terminal, "WALK!")
-  terminal.add("{passages.all[0].text}\x03".bytes)
-  while tasks.limit_waits(1m, () => terminal.next()) is not none {}
-  _ = exec.wait_for_end(child)
+  game.press("\r")
+  _ = game.read_until("WALK!", time_limit)
+  game.press("{passages.all[0].text}\x03")
+  _ = game.wait_for_end(time_limit)
 
   is_saved = io.stat(book) != before
   if has_warned == is_saved {
