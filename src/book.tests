@@ -1,11 +1,5 @@
 import ./passages
-import ./typist { Script, three_quick_keys }
-
-fn book_of(scripts: [Script]) -> Book {
-  var book = Book.new()
-  for script in scripts { book.enter(script.race()) }
-  book
-}
+import ./typist { Script, book_of, three_quick_keys }
 
 fn warm_up(league: League) -> Event { Event { league, passage: passages.all[0].text.char_list() } }
 
@@ -71,7 +65,7 @@ test "only the ten most tempting words are listed" {
   expect book.weak_words().map(((word, _)) => word).join("") == "zabcdefghi"
 }
 
-// The ticket's rules in their plainest form.
+// The book's rules in their plainest form.
 test "the book has the best fair finish of each event, and a count for each word" (
   races: [(u16, League, Bool); 6],
 ) {

@@ -2,21 +2,15 @@ import file_details
 import sim
 import system { FakeDisk }
 import tasks
-import ./typist { Script }
+import ./typist { Script, book_of }
 
 with Fs, Disk, FileInfo, FileControl = FakeDisk.new()
 
 const choice = Choice { league: :county, passage: 1, pace: 57 }
 
 // It rushes "the" once.
-fn finish(gap: Duration, passage: Size = 0) -> Race {
-  Script { passage, gap, odd_gaps: [(if passage == 0 { 19 } else { 47 }, 10ms)] }.race()
-}
-
-fn book_of(races: [Race]) -> Book {
-  var book = Book.new()
-  for race in races { book.enter(race) }
-  book
+fn finish(gap: Duration, passage: Size = 0) -> Script {
+  Script { passage, gap, odd_gaps: [(if passage == 0 { 19 } else { 47 }, 10ms)] }
 }
 
 fn good_file() -> List<u8> {
@@ -26,7 +20,7 @@ fn good_file() -> List<u8> {
 test "a missing or empty file is a new book" {
   if each(false, true) { Fs.files["book"] = [] }
   expect read("book") == Saved { book: Book.new(), next: none }
-  expect enter("book", finish(200ms), choice) == Book.new()
+  expect enter("book", finish(200ms).race(), choice) == Book.new()
   expect read("book") == Saved { book: book_of([finish(200ms)]), next: choice }
 }
 
@@ -46,7 +40,7 @@ test "a book that's cut short, added to or damaged in any bit isn't read" {
 test "a file that isn't a book is left as it is" (contents: List<u8>) {
   Fs.files["book"] = contents + [0]
   expect read("book") fails NotABook {}
-  expect enter("book", finish(200ms), choice) fails NotABook {}
+  expect enter("book", finish(200ms).race(), choice) fails NotABook {}
   expect Fs.files["book"] == contents + [0]
 }
 
@@ -56,17 +50,17 @@ test "a pipe isn't read" {
 }
 
 test "games that save at the same time lose nothing" {
-  races = [finish(190ms), finish(200ms), finish(200ms, 1)]
+  scripts = [finish(190ms), finish(200ms), finish(200ms, 1)]
   sim.set_max_delay(10ms)
-  simulate(only: [], () => _ = tasks.map(races, race => enter("book", race, choice)))
-  expect read("book").book == book_of(races) and book_of(races).weak_words() == [("the", 3)]
+  simulate(only: [], () => _ = tasks.map(scripts, script => enter("book", script.race(), choice)))
+  expect read("book").book == book_of(scripts) and book_of(scripts).weak_words() == [("the", 3)]
 }
 
 test "a power cut during a save leaves the old book or the new" {
   io.save("book", good_file())
   Disk.power_loss_after = each(0..12)
   is_saved = {
-    _ = enter("book", finish(190ms), choice)
+    _ = enter("book", finish(190ms).race(), choice)
     true
   } catch _ {
     false

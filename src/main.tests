@@ -9,6 +9,7 @@ import /test/screen_text { squeeze }
 import ./app { Heat, Time }
 import ./book { Book }
 import ./passages
+import ./player { final_screen }
 import ./race { Race }
 import ./rhythm { Rest }
 import ./typist
@@ -120,16 +121,6 @@ fn Slowness.terminal(self) -> SlowTerminal {
     byte_time: 2us * Int(@byte_time),
     stall: (start, start + 100ms * Int(@stall_length)),
   }
-}
-
-// The screen that the view gives, long after the race.
-fn final_screen(take app: App) -> Text {
-  var shown = app, session = ui.Session.new((80, 24))
-  session
-    .render((edit provider) => with ui.View = edit provider {
-      view.show(edit shown, Time { now: 1h })
-    })
-    .text()
 }
 
 const short_passage = "Go on, then."
@@ -409,9 +400,6 @@ fn plan_to_gun(has_shell: Bool = true) -> Plan {
   plan
 }
 
-// The report, with one space for each run of blanks.
-fn report_words(take app: App) -> Text { squeeze(final_screen(app)) }
-
 test "going to the shell doesn't get a steady typist disqualified, with Tab or without" {
   set_time_limit(120s)
   shrink_window()
@@ -430,7 +418,7 @@ test "going to the shell doesn't get a steady typist disqualified, with Tab or w
 
   var game = App { league: :olympic, pace: 5 }
   _ = plan.run(edit game)
-  expect report_words(game)
+  expect squeeze(final_screen(game))
     .contains("YOU WON in {time} 15 wpm 0 wrong keys 0 rushed keys 0 warnings No record: paused")
 }
 
@@ -446,7 +434,7 @@ test "time in the shell is no part of the rhythm, and excuses no later key" {
 
   var game = App { pace: 5 }
   _ = plan.run(edit game)
-  report = report_words(game)
+  report = squeeze(final_screen(game))
   expect report.contains("YOU WON in 0:32.64 60 wpm 0 wrong keys 1 rushed key 1 warning")
   expect report.contains("│ the 1 WARNED by judge 1")
 }
@@ -523,7 +511,7 @@ test "arrows and Alt keys are neither Esc nor footfalls, however far behind the 
 
   var game = App { pace: 5 }
   _ = plan.run(edit game, slow_pass)
-  report = report_words(game)
+  report = squeeze(final_screen(game))
   expect report.contains("YOU WON in 0:09.98 197 wpm 0 wrong keys")
   expect report.contains("You set a first record") and Fs.files.has("book")
 }
@@ -639,7 +627,7 @@ test "Ctrl-Z late in the countdown stops the game there, however late the shell 
 
   var game = App { pace: 60 }
   _ = with Stdout = slow_terminal() { plan.run(edit game) }
-  report = report_words(game)
+  report = squeeze(final_screen(game))
   expect report.contains("4th in 0:32.80 60 wpm 0 wrong keys 0 rushed keys")
   expect report.contains("You set a first record")
 }
@@ -661,7 +649,7 @@ test "no key after Ctrl-Z costs any time or a second fg, however late the shell 
   _ = with Stdout = stalling { plan.run(edit game) }
   race = game.heat?.race else panic("the race was given up")
   expect race.footfalls[50].time == 10400ms and race.footfalls[50].at == 50
-  expect report_words(game)
+  expect squeeze(final_screen(game))
     .contains("4th in 0:33.00 60 wpm 0 wrong keys 0 rushed keys 0 warnings No record: paused")
 }
 
@@ -748,7 +736,7 @@ test "with no shell, the right keys don't move me while Ctrl-Z has the clock sto
     expect heat.steps_to_go() == 145 and heat.race.warnings.is_empty()
   } else {
     plan.press_each(200ms, warm_up[19..])
-    expect report_words(plan.play())
+    expect squeeze(final_screen(plan.play()))
       .contains("YOU WON in 0:33.70 58 wpm 0 wrong keys 0 rushed keys 0 warnings No record: paused")
   }
 }
@@ -760,7 +748,7 @@ test "with no shell, wrong keys don't count while Ctrl-Z has the clock stopped" 
     if index + 1 is 19 | 59 | 104 { plan.type_past_ctrl_z("####") }
   }
 
-  expect report_words(plan.play())
+  expect squeeze(final_screen(plan.play()))
     .contains("YOU WON in 0:35.50 55 wpm 0 wrong keys 0 rushed keys 0 warnings No record: paused")
 }
 
@@ -805,7 +793,7 @@ test "with no shell, Ctrl-Z excuses no later key" {
   plan.press(40ms, warm_up[19..20])
   plan.press_each(200ms, warm_up[20..])
 
-  report = report_words(plan.play())
+  report = squeeze(final_screen(plan.play()))
   expect report.contains("YOU WON in 0:33.54 59 wpm 0 wrong keys 1 rushed key 1 warning")
   expect report.contains("│ the 1 WARNED by judge 1")
 }
@@ -818,7 +806,7 @@ test "with no shell, Ctrl-Z in the countdown delays the gun by a second, and cos
   plan.now += 400ms  // the rest of that second, and of the countdown
   plan.press_each(200ms, warm_up)
 
-  report = report_words(plan.play())
+  report = squeeze(final_screen(plan.play()))
   expect report.contains("YOU WON in 0:32.80 60 wpm 0 wrong keys")
   expect report.contains("You set a first record")
 }
@@ -830,7 +818,7 @@ test "under a shell, a key just after fg counts" {
   plan.fg(10s)
   plan.press(100ms, warm_up[19..20])
   plan.press_each(200ms, warm_up[20..])
-  expect report_words(plan.play())
+  expect squeeze(final_screen(plan.play()))
     .contains("YOU WON in 0:32.80 60 wpm 0 wrong keys 0 rushed keys 0 warnings No record: paused")
 }
 

@@ -30,15 +30,33 @@ fn shows(game: HostProcess, text: Str) -> Bool {
   squeeze(pane.frame(0).text()).contains(text)
 }
 
-// Starts a race from the lobby, and types all but its last key, which is due when this returns.
-fn race_to_last_key(game: HostProcess, script: Script) {
+// Types each key after its gap.
+fn type_keys(game: HostProcess, keys: [(Char, Duration)]) {
+  for (key, gap) in keys {
+    scenarios.wait(gap)
+    game.type_text("{key}")
+  }
+}
+
+// Starts a race from the lobby, and returns at the gun.
+fn start_race(game: HostProcess) {
   game.type_text("\r")
   scenarios.wait(app.countdown)
+}
+
+// Starts The Warm-Up in Club with a new book, and returns at the gun.
+fn game_at_the_gun() -> HostProcess {
+  game = open_game("--book book --pace 5")
+  start_race(game)
+  game
+}
+
+// Starts a race from the lobby, and types all but its last key, which is due when this returns.
+fn race_to_last_key(game: HostProcess, script: Script) {
+  start_race(game)
   keys = script.keys()
-  for index, (key, gap) in keys {
-    scenarios.wait(gap)
-    if index < keys.size - 1 { game.type_text("{key}") }
-  }
+  type_keys(game, keys[..keys.size - 1])
+  scenarios.wait(keys[keys.size - 1].1)
 }
 
 fn race_to_report(game: HostProcess, script: Script) {
@@ -257,22 +275,6 @@ test "a game that's killed as it saves leaves the old record or the new" with sc
 
     expect saved_times() is [3280] | [672]
   })
-}
-
-// Starts The Warm-Up in Club with a new book, and returns at the gun.
-fn game_at_the_gun() -> HostProcess {
-  game = open_game("--book book --pace 5")
-  game.type_text("\r")
-  scenarios.wait(app.countdown)
-  game
-}
-
-// Types each key after its gap.
-fn type_keys(game: HostProcess, keys: [(Char, Duration)]) {
-  for (key, gap) in keys {
-    scenarios.wait(gap)
-    game.type_text("{key}")
-  }
 }
 
 const tab = (Char('\t'), 200ms)

@@ -1,5 +1,6 @@
 // A typist for the tests.
 import random
+import ./book { Book }
 import ./league { League }
 import ./passages
 import ./race { Race }
@@ -57,6 +58,13 @@ pub fn Script.race(self) -> Race {
   var race = Race.new(passages.all[@passage].text, 5, @league)
   for (key, gap) in @keys() { race.strike(key, race.last_time() + gap) }
   race
+}
+
+// A new book with these races in it.
+pub fn book_of(scripts: [Script]) -> Book {
+  var book = Book.new()
+  for script in scripts { book.enter(script.race()) }
+  book
 }
 
 // One burst for County's judges, and three for Olympic's.

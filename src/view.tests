@@ -1,64 +1,11 @@
-// These play the game through a Session, which runs the view with no terminal.
-import extra/tui { Frame }
-import /test/screen_text { squeeze }
 import ./app { Heat, countdown, final_pause }
 import ./book { Book }
 import ./league { League }
+import ./player { Player, at_the_gun, in_lobby, report_words, watching }
 import ./report
 import ./rivals { Pace }
 import ./track
 import ./typist { Script }
-
-// `typed` is how much of the first passage has been typed.
-type Player { app: App, session: ui.Session, typed: Size = 0 }
-
-fn in_lobby(pace: Int, league: League = :olympic) -> Player {
-  Player { app: App { league, pace }, session: ui.Session.new((80, 24)) }
-}
-
-fn at_the_gun(pace: Int, league: League = :olympic) -> Player {
-  var player = in_lobby(pace, league)
-  player.press("\r")
-  player.wait(countdown)
-  player
-}
-
-fn Player.frame(edit self) -> Frame {
-  @session.render((edit provider) => with ui.View = edit provider {
-    show(edit @app, Time { now: ui.elapsed() })
-  })
-}
-
-fn Player.screen(edit self) -> Text { @frame().text() }
-
-// The screen, with one space for each run of blanks.
-fn Player.screen_words(edit self) -> Text { squeeze(@screen()) }
-
-fn Player.wait(edit self, time: Duration) { @session.advance(time) }
-
-fn Player.press(edit self, keys: Str) {
-  @session.send_keys(keys)
-  _ = @frame()
-}
-
-fn Player.step(edit self, gap: Duration) {
-  @wait(gap)
-  @press(passages.all[0].text[@typed..@typed + 1])
-  @typed += 1
-}
-
-// At 60 words a minute.
-fn Player.walk_to(edit self, steps: Size) {
-  for _ in @typed..steps { @step(200ms) }
-}
-
-// Walks up to each of these steps, and takes it four times too fast.
-fn Player.burst_at(edit self, steps: [Size]) {
-  for at in steps {
-    @walk_to(at)
-    @step(50ms)
-  }
-}
 
 test "the arrows choose the passage and the rivals" {
   var player = in_lobby(40)
@@ -96,9 +43,7 @@ test "the race and the report name the league, which Tab can't change once it ha
   player.press("\t")
   player.session.resize(each((80, 24), (44, 12)))
   expect player.screen().contains("Warnings [ ] [ ] [ ] in {name}")
-  player.walk_to(164)
-  player.wait(final_pause)
-  expect player.screen().contains("{name}: YOU WON") and player.app.league == league
+  expect player.finish().contains("{name}: YOU WON") and player.app.league == league
 }
 
 test "nobody moves during the countdown" {
@@ -201,8 +146,7 @@ test "the screen says who is giving cover" {
 fn after_race(pace: Int, bursts: [Size]) -> Player {
   var player = at_the_gun(pace)
   player.burst_at(bursts)
-  player.walk_to(164)
-  player.wait(final_pause)
+  _ = player.finish()
   player
 }
 
@@ -266,28 +210,8 @@ test "the headline and the results agree about a lower place" {
   expect lines.all(line => screen.contains(line))
 }
 
-// A race that ended this long ago.
-fn watching(race: Race, since: Duration) -> Player {
-  var player = in_lobby(race.field.pace, race.league)
-  player.app.heat = Heat { race, gun: -race.last_time() - since }
-  _ = player.frame()
-  player
-}
-
-// The Last Bus against the slowest rivals. The first key comes `wait` after the gun, the next have
-// the `opening` gaps, and the rest are on the beat.
-fn last_bus(wait: Duration, opening: [Duration], beat: Duration, first_key: Char = 'A') -> Race {
-  var race = Race.new(passages.all[1].text, 5, :olympic)
-  race.strike(first_key, wait)
-  for gap in opening { typist.step(edit race, gap) }
-  while race.status() == :walking { typist.step(edit race, beat) }
-  race
-}
-
-fn report_words(race: Race) -> Text {
-  var player = watching(race, final_pause)
-  player.screen_words()
-}
+// The Last Bus in Olympic, with a key every 100 ms unless it's one of the odd ones.
+const last_bus = Script { league: :olympic, passage: 1, gap: 100ms }
 
 // The seventh key is the only burst, and the report's only line.
 fn expect_warned_at_seventh_key(race: Race) {
@@ -304,24 +228,25 @@ test "a late start costs time, but earns no warning" {
     (30s, "YOU WON in 0:49.20 46 wpm"),
     (400s, "You finished 2nd in 6:59.20 5 wpm"),
   )
-  expect report_words(last_bus(wait, [400ms, 400ms], 100ms))
-    .contains("{headline} 0 wrong keys 0 rushed keys 0 warnings")
+  race = Script { ..last_bus, wait, odd_gaps: [(2, 400ms), (3, 400ms)] }.race()
+  expect report_words(race).contains("{headline} 0 wrong keys 0 rushed keys 0 warnings")
 }
 
 test "the sixth key can't be a burst" {
-  race = last_bus(200ms, [200ms, 200ms, 200ms, 200ms, 50ms], 200ms)
+  race = Script { ..last_bus, gap: 200ms, odd_gaps: [(6, 50ms)] }.race()
   expect report_words(race).contains(" 0 rushed keys")
 }
 
 test "the seventh key can be a burst, even if the first was wrong" {
-  (first_key, wrong_keys) = each((Char('A'), " 0 wrong keys"), (Char('#'), " 1 wrong key"))
-  race = last_bus(200ms, [200ms, 200ms, 200ms, 200ms, 200ms, 50ms], 200ms, first_key)
+  (wrong_keys, count) = each((0, " 0 wrong keys"), (1, " 1 wrong key"))
+  race = Script { ..last_bus, gap: 200ms, odd_gaps: [(7, 50ms)], wrong_keys }.race()
   expect_warned_at_seventh_key(race)
-  expect report_words(race).contains(wrong_keys)
+  expect report_words(race).contains(count)
 }
 
 test "three slow gaps at the start are the rhythm, after any wait" {
-  expect_warned_at_seventh_key(last_bus(each(100ms, 1s), [400ms; 3], 100ms))
+  odd_gaps: List<(Int, Duration)> = [(2, 400ms), (3, 400ms), (4, 400ms)]
+  expect_warned_at_seventh_key(Script { ..last_bus, wait: each(100ms, 1s), odd_gaps }.race())
 }
 
 test "the seventh key is a burst only past the league's limit" {
@@ -402,13 +327,6 @@ fn Player.pause_after(edit self, key: Size) {
   }
 
   @step(0s)
-}
-
-// Walks to the line, and returns the report's words.
-fn Player.finish(edit self) -> Text {
-  @walk_to(164)
-  @wait(final_pause)
-  @screen_words()
 }
 
 test "Tab stops the clock with the race in view, and the next character is a step" {
