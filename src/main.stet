@@ -6,7 +6,7 @@ import io
 import screen_io { ScreenIo }
 import terminal
 import extra/term_ui as ui
-import ./app { App }
+import ./app { App, Time }
 import ./keyboard
 import ./league { League }
 import ./rivals { Pace }
@@ -28,14 +28,19 @@ Options is cli.Cli {
 const first_pace = 45
 
 // How long the program has to finish after a signal such as SIGTERM.
-const time_to_stop = 5s
+pub const time_to_stop = 5s
+
+// One pass of the view, which runs after every key or timer, and the save that it may call for.
+pub fn run_pass(edit app: App, time: Time, place: Place?) {
+  view.show(edit app, time)
+  saving.save_result(edit app, place)
+}
 
 // Takes over the terminal, runs the view until it ends, and then puts the terminal back.
-fn run_on_screen(edit app: App, place: Place?) -> ui.Ending {
+pub fn run_on_screen(edit app: App, place: Place?) -> ui.Ending {
   (ending, received) = terminal.full_screen(time_to_stop, screen => with ScreenIo = screen.io() {
     keyboard.run(edit app, (edit draft, time, edit provider) => with ui.View = edit provider {
-      view.show(edit draft, time)
-      saving.save_result(edit draft, place)
+      run_pass(edit draft, time, place)
     })
   })
 
