@@ -22,24 +22,24 @@ pub const ctrl_c = "\x03"
 pub const ctrl_z = "\x1a"
 
 // Inputs for a test to draw from.
-pub table Input | bytes: Str {
-  rest_of_race  | "o on, then."
-  right         | "G"
-  wrong         | "#"
-  accented      | "é"
-  bracket       | "["
-  capital_o     | "O"
-  book          | "r"
-  quit          | "q"
-  enter         | "\r"
-  tab           | "\t"
-  escape        | "\x1b"
-  up            | "\x1b[A"
-  down          | "\x1b[B"
-  alt_x         | "\x1bx"
-  alt_bracket   | "\x1b["
-  alt_o         | "\x1bO"
-  paste         | "\x1b[200~G\x1a\x1b[201~"
+pub table AnyInput | bytes: Str {
+  rest_of_race     | "o on, then."
+  right            | "G"
+  wrong            | "#"
+  accented         | "é"
+  bracket          | "["
+  capital_o        | "O"
+  book             | "r"
+  quit             | "q"
+  enter            | "\r"
+  tab              | "\t"
+  escape           | "\x1b"
+  up               | "\x1b[A"
+  down             | "\x1b[B"
+  alt_x            | "\x1bx"
+  alt_bracket      | "\x1b["
+  alt_o            | "\x1bO"
+  paste            | "\x1b[200~G\x1a\x1b[201~"
 }
 
 // What brings the game back after Ctrl-Z.
