@@ -154,3 +154,13 @@ test "the wait after the gun doesn't show in the rhythm" (wait: u16, keys: [(Tem
   shown = shown_rhythm(1ms * Int(wait), keys)
   expect shown == shown_rhythm(200ms, keys) and shown[2].has('█')
 }
+
+test "the race offers Tab from 70 columns, and has its chart from 72" {
+  var player = at_the_gun(5, :club)
+  player.walk_to(10)
+  (columns, offers_tab, has_chart) =
+    each((69, false, false), (70, true, false), (71, true, false), (72, true, true))
+  player.session.resize((columns, 24))
+  expect player.screen().contains("Tab pause") == offers_tab
+  expect player.screen().contains("█".repeat(10)) == has_chart
+}

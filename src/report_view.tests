@@ -183,6 +183,14 @@ test "a short window still lists the words" {
   expect player.screen_words().contains("the 1 WARNED by judge 1")
 }
 
+test "the report has the passage from 72 columns, and the results either way" {
+  var player = watching(Script {}.race(), final_pause)
+  (columns, has_passage) = each((71, false), (72, true))
+  player.session.resize((columns, 24))
+  expect player.screen().contains("Keep one foot") == has_passage
+  expect player.screen_words().contains("1st You 0:32.80")
+}
+
 test "a narrow window has room for a long word and its verdict" {
   race = typist.ragged_race(passages.all[4].text, 5, 4)
   var player = watching(race, final_pause)

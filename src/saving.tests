@@ -1,6 +1,7 @@
 // Here each game is the real main, as a process on a simulated machine with one disk.
 import file_details
 import sim
+import system
 import tasks
 import extra/tui
 import server/scenarios { HostProcess, main_host, read_file_bytes, start_command, write_file }
@@ -71,6 +72,14 @@ fn saved_book() -> Book {
 
 fn saved_times() -> List<Int> { saved_book().records.map((_, record) => record.hundredths) }
 
+// The path and kind of everything below a folder.
+fn files_below(folder: Path) -> List<(Text, system.FileKind)> {
+  main_host()
+    .run_function(() => io.walk(folder, _ => true) catch e { panic("{e}") })
+    .map(entry => (entry.name, entry.stat.kind))
+}
+
+const leave_screen = "\x1b[?1049l"
 const not_saving = "Results aren't being saved"
 
 test "the game reopens on the next race, even if it's stopped at the last key" with scenarios {
@@ -90,6 +99,53 @@ test "the game reopens on the next race, even if it's stopped at the last key" w
       again.type_text("r")
       expect shows(again, "The Warm-Up - 0:32.80 60 wpm - │")
     }
+  })
+}
+
+test "a finish stands if Esc leaves it before the report" with scenarios {
+  on_a_machine(() => {
+    game = game_at_the_gun()
+    type_keys(game, Script {}.keys() + [(Char('\x1b'), 500ms)])
+    expect shows(game, "Passage The Last Bus") and shows(game, "about 57 words")
+    game.type_text("\x1b[A")
+    expect shows(game, "Passage The Warm-Up") and shows(game, "0:32.80, at 60 words a minute")
+  })
+}
+
+test "the first passage follows the last, in this game and in the next" with scenarios {
+  set_time_limit(120s)
+  on_a_machine(() => {
+    game = open_game("--book book --pace 5")
+    game.type_text("\x1b[A")
+    race_to_report(game, Script { passage: 5 })
+    expect shows(game, "YOU WON in 0:53.20")
+    game.type_text("\r")
+    for lobby in [game, open_game("--book book")] {
+      expect shows(lobby, "Passage The Warm-Up") and shows(lobby, "about 57 words")
+    }
+  })
+}
+
+// An earlier version saved this, after The Warm-Up in Club with a gap of 40 ms before key 20.
+const earlier_book: [u8] = embed "golden/book"
+
+test "a book that an earlier version saved still opens" with scenarios {
+  on_a_machine(() => {
+    write_file("book", earlier_book)
+    game = open_game("--book book")
+    expect shows(game, "Passage The Last Bus") and shows(game, "about 57 words")
+    game.type_text("r")
+    expect shows(game, "The Warm-Up 0:32.64 60 wpm - - │") and shows(game, "│ the 1 race │")
+  })
+}
+
+test "a character of several bytes is one wrong key" with scenarios {
+  on_a_machine(() => {
+    (game, keys) = (game_at_the_gun(), Script {}.keys())
+    type_keys(game, keys[..50] + [(Char('é'), 200ms)] + keys[50..])
+    scenarios.wait(2s)
+    expect shows(game, "YOU WON in 0:33.00 60 wpm 1 wrong key 0 rushed keys")
+    expect shows(game, "You set a first record")
   })
 }
 
@@ -217,6 +273,16 @@ test "the book is kept in the usual place" with scenarios {
   })
 }
 
+test "XDG_DATA_HOME comes before LOCALAPPDATA, and that before HOME" with scenarios {
+  (xdg, folder) = each(("", "local"), ("/all/data", "data"))
+  settings = ["HOME=/all/home", "LOCALAPPDATA=/all/local", "XDG_DATA_HOME={xdg}"]
+  on_a_machine(settings.map(setting => setting[..]), () => {
+    race_to_report(open_game("--pace 5"), Script {})
+    expect files_below("/all").filter(((_, kind)) => kind != :folder)
+      == [("{folder}/type-without-running/book", :file)]
+  })
+}
+
 test "a file that isn't a book is left alone, and the game says so" with scenarios {
   on_a_machine(() => {
     race_to_report(open_game("--book good"), Script { gap: 40ms })
@@ -239,6 +305,25 @@ test "the lobby says from the start that there's nowhere to save" with scenarios
     expect shows(game, not_saving)
     race_to_report(game, Script { gap: 40ms })
     expect shows(game, "YOU WON") and shows(game, not_saving)
+  })
+}
+
+fn make_folder_and_link() {
+  io.make_folders("folder")
+  file_details.make_symlink_below(io.Folder.open_to_edit("."), "link", "folder")
+}
+
+test "a folder, or a link to one, is left as it is" with scenarios {
+  on_a_machine(() => {
+    main_host().run_function(() => make_folder_and_link() catch e { panic("{e}") })
+    before = files_below(".")
+    game = open_game("--book {each("folder", "link")} --pace 5")
+    expect shows(game, not_saving)
+    race_to_report(game, Script {})
+    expect shows(game, "YOU WON in 0:32.80") and shows(game, not_saving)
+    expect files_below(".") == before
+      and before.has(("folder", :folder))
+      and before.has(("link", :link))
   })
 }
 
@@ -314,7 +399,7 @@ test "only a character ends a pause, even after a visit to the shell" with scena
       game.type_text(input)
       scenarios.wait(1s)
       if input == "\x1a" {
-        expect game.terminal_output().count("\x1b[?1049l") == 1  // It has left the full screen.
+        expect game.terminal_output().count(leave_screen) == 1
         game.signal(:cont)
       }
 
@@ -325,6 +410,30 @@ test "only a character ends a pause, even after a visit to the shell" with scena
     scenarios.wait(2s)
     expect shows(game, "YOU WON in 0:33.00 60 wpm 1 wrong key 0 rushed keys")
     expect shows(game, "No record: paused County") and saved_times().is_empty()
+  })
+}
+
+// Presses Ctrl-Z, runs `fg`, and expects to be back at a screen with this text.
+fn visit_shell(game: HostProcess, text: Str) {
+  expect shows(game, text)
+  times_left = game.terminal_output().count(leave_screen)
+  game.type_text("\x1a")
+  scenarios.wait(500ms)
+  expect game.terminal_output().count(leave_screen) == times_left + 1
+  game.signal(:cont)
+  expect shows(game, text)
+}
+
+test "Ctrl-Z outside a race comes back to the same screen, and costs no record" with scenarios {
+  on_a_machine(() => {
+    game = open_game("--book book --pace 5")
+    visit_shell(game, "Passage The Warm-Up")
+    game.type_text("r")
+    visit_shell(game, "Words that tempt you most")
+    game.type_text("\r")
+    race_to_report(game, Script {})
+    visit_shell(game, "YOU WON in 0:32.80")
+    expect shows(game, "You set a first record")
   })
 }
 
