@@ -6,9 +6,9 @@ import ./league { League }
 import ./passages
 import ./race { Race }
 import ./record { Comparison }
-import ./report
 import ./rhythm { Rest }
 import ./rivals { Pace, fastest_pace, slowest_pace }
+import ./units
 
 pub const countdown = 3s
 
@@ -69,7 +69,7 @@ pub fn App.leave_heat(edit self) {
   race = heat.race
   if race.status() == :walking { return }
 
-  if report.words_per_minute(race.steps, race.last_time()) is some(speed) {
+  if units.words_per_minute(race.steps, race.last_time()) is some(speed) {
     @change_pace(speed * rematch_percent / 100 - @pace)
   }
 

@@ -1,6 +1,6 @@
 import ./player { in_lobby }
-import ./report
 import ./typist { Script }
+import ./units
 
 test "r opens the book, and Esc or Enter only closes it" {
   var player = in_lobby(40)
@@ -21,7 +21,7 @@ test "a full book fits the screen, with each record in its place" {
       gap = [50ms, 200ms, 30s][Int(league)]
       race = Script { league, passage: number, gap, odd_gaps: [(30, 0s), (90, 0s)] }.race()
       player.app.book.enter(race)
-      speed = report.words_per_minute(race.steps, race.last_time()) else panic("it took no time")
+      speed = units.words_per_minute(race.steps, race.last_time()) else panic("it took no time")
       row.add(" {styles.result_time(race.last_time())} {speed} wpm")
     }
 

@@ -2,11 +2,12 @@
 import extra/term_ui as ui
 import ./app { Heat, Time }
 import ./passage_view
+import ./placing
 import ./race { Race }
-import ./report
 import ./stride_view
 import ./styles
 import ./track_view
+import ./units
 
 // How often the rivals and the clock are redrawn.
 const frame_time = 50ms
@@ -50,9 +51,9 @@ pub fn show(edit heat: Heat, clock: Time) {
 fn scoreboard(race: Race, time: Duration, offers_tab: Bool) {
   ui.row(gap: 3, padding: (1, 0), () => {
     ui.label(styles.stopwatch(time), style: styles.strong)
-    ui.label(report.place_at(race, time).map(styles.ordinal) else "DQ", style: styles.strong)
+    ui.label(placing.place_at(race, time).map(styles.ordinal) else "DQ", style: styles.strong)
     ui.label("{race.passage.size - race.steps} to go", align: :right, width: :fixed(9))
-    if report.words_per_minute(race.steps, time) is some(speed) { ui.label("{speed} wpm") }
+    if units.words_per_minute(race.steps, time) is some(speed) { ui.label("{speed} wpm") }
     ui.spacer()
     if offers_tab { ui.label("Tab pause", style: styles.muted) }
     if race.status() == :walking { ui.label("Esc give up", style: styles.muted) }

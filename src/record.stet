@@ -1,6 +1,6 @@
 // Which finishes may set a record, and how one compares with another.
 import ./race { Race }
-import ./report
+import ./units
 
 // In words a minute.
 const top_speed = 300
@@ -18,7 +18,7 @@ fn Bar.applies(self, race: Race) -> Bool {
     :inaccurate => (race.footfalls.size - race.steps) * 10 > race.footfalls.size
 
     // A race that took no time has no speed to show, and is faster than any that has.
-    :too_fast => not (report.words_per_minute(race.steps, race.last_time()) is some(speed)
+    :too_fast => not (units.words_per_minute(race.steps, race.last_time()) is some(speed)
       and speed <= top_speed)
   }
 }
@@ -31,7 +31,7 @@ pub spec fn is_eligible(race: Race) -> Bool {
     and race.warnings.size < 3
     and not race.was_paused
     and (race.footfalls.size - race.steps) * 10 <= race.footfalls.size
-    and report.words_per_minute(race.steps, race.last_time()) is some(shown)
+    and units.words_per_minute(race.steps, race.last_time()) is some(shown)
     and shown <= 300
 }
 
@@ -41,7 +41,7 @@ pub data Record { hundredths: Size, speed: Int }
 pub spec fn is_earned(record: Record, race: Race) -> Bool {
   is_eligible(race)
     and record.hundredths == race.last_time().micros() / 10_000
-    and report.words_per_minute(race.steps, race.last_time()) == some(record.speed)
+    and units.words_per_minute(race.steps, race.last_time()) == some(record.speed)
 }
 
 // What this race would put in the book, if it's the best so far.
@@ -51,8 +51,8 @@ pub fn of(race: Race) -> Record? {
 
   if race.status() != :finished or not bars(race).is_empty() { return none }
   Record {
-    hundredths: report.hundredths(race.last_time()),
-    speed: try report.words_per_minute(race.steps, race.last_time()),
+    hundredths: units.hundredths(race.last_time()),
+    speed: try units.words_per_minute(race.steps, race.last_time()),
   }
 }
 

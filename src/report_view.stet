@@ -3,12 +3,14 @@ import extra/term_ui as ui
 import extra/tui { Run }
 import ./app { Heat }
 import ./passage_view
+import ./placing { Standing }
 import ./race { Race }
 import ./record { Comparison }
-import ./report { Standing, Temptation }
+import ./report { Temptation }
 import ./rhythm { Stride }
 import ./styles
 import ./track_view
+import ./units
 
 const word_columns = [
   ui.TableColumn { title: "Word", width: :fixed(16) },
@@ -62,7 +64,7 @@ pub fn show(edit heat: Heat, is_saving: Bool) {
 fn headline(race: Race, notes: [Run]) {
   time = race.last_time()
   ui.column(padding: (1, 1), () => {
-    if report.final_place(race) is some(place) {
+    if placing.final_place(race) is some(place) {
       outcome = if place == 1 { "YOU WON" } else { "You finished {styles.ordinal(place)}" }
       ui.label("{race.league.title}: {outcome} in {styles.result_time(time)}", style: styles.safe)
     } else {
@@ -71,7 +73,7 @@ fn headline(race: Race, notes: [Run]) {
     }
 
     ui.row(gap: 3, () => {
-      if report.words_per_minute(race.steps, time) is some(speed) { ui.label("{speed} wpm") }
+      if units.words_per_minute(race.steps, time) is some(speed) { ui.label("{speed} wpm") }
       ui.label((race.footfalls.size - race.steps).with_noun("wrong key", "wrong keys"))
       bursts = race.footfalls.count(footfall => footfall.stride.is_burst())
       ui.label(bursts.with_noun("rushed key", "rushed keys"))
@@ -125,7 +127,7 @@ fn second_opinion(race: Race) -> Text {
 
 fn results(race: Race) {
   ui.panel("Results", width: :fit, padding: (1, 0), () => {
-    for index, standing in report.standings(race) { result_line(index + 1, standing) }
+    for index, standing in placing.standings(race) { result_line(index + 1, standing) }
   })
 }
 

@@ -1,6 +1,7 @@
 // The styles and formats that the screens share.
 import extra/tui { Style }
 import ./report { Burst }
+import ./units
 
 pub const plain = Style {}
 pub const strong = Style { bold: true }
@@ -32,7 +33,7 @@ pub fn official_time(hundredths: Int) -> Text {
   "{hundredths / 6000}:{(hundredths / 100 % 60).zero_pad(2)}.{(hundredths % 100).zero_pad(2)}"
 }
 
-pub fn result_time(time: Duration) -> Text { official_time(report.hundredths(time)) }
+pub fn result_time(time: Duration) -> Text { official_time(units.hundredths(time)) }
 
 expect [0s, 61059999us, 1h].map(result_time) == ["0:00.00", "1:01.05", "60:00.00"]
 

@@ -1,7 +1,7 @@
 // The stadium: two straights and two bends, walked counterclockwise, with the judges on the
 // infield.
 import math { pi }
-import ./sight { Direction, Coordinate, Point, Sight, Viewpoint }
+import ./sight { Coordinate, Direction, Point, Sight, Viewpoint }
 
 pub const step_length = 10
 pub const lane_width = 20

@@ -4,7 +4,7 @@ import extra/term_ui as ui
 import extra/tui { Color, Frame, Style }
 import ./race { Race }
 import ./rivals { Rival }
-import ./sight { Coordinate, Point }
+import ./sight { Point }
 import ./track { Judge, Lane }
 
 // How much of the ground is shown, to either side of the middle.

@@ -6,9 +6,9 @@ import ./passages
 import ./race { Race }
 import ./race_view
 import ./record { Record }
+import ./report_view
 import ./styles
 import ./track_view
-import ./report_view
 
 const pace_step = 5
 
