@@ -3,7 +3,7 @@ import bytes { Bytes }
 import ./league { League }
 import ./race { Race }
 import ./record { Comparison, Record }
-import ./report
+import ./tempting_words { temptations }
 
 // A record belongs to the text itself, so it can't stray to another passage if the list changes.
 pub data Event { league: League, passage: List<Char> }
@@ -69,7 +69,7 @@ pub fn Book.enter(edit self, race: Race) {
     @records[event_of(race)] = time
   }
 
-  words = report.temptations(race).map(line => line.word.spelling(race.passage).lower_ascii())
+  words = temptations(race).map(line => line.word.spelling(race.passage).lower_ascii())
   for word in Set.of(words) { @words.increment(word) }
 }
 

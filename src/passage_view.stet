@@ -2,9 +2,10 @@
 import extra/term_ui as ui
 import extra/tui { Frame, Run, Style }
 import ./race { Race }
-import ./report { Temptation, Word }
 import ./styles
+import ./tempting_words { Temptation }
 import ./track { Judge }
+import ./words { Word }
 
 // The characters from `start` up to `end`.
 data Line { start: Int, end: Int }

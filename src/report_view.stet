@@ -6,9 +6,9 @@ import ./passage_view
 import ./placing { Standing }
 import ./race { Race }
 import ./record { Comparison }
-import ./report { Temptation }
 import ./rhythm { Stride }
 import ./styles
+import ./tempting_words { Temptation }
 import ./track_view
 import ./units
 
@@ -27,7 +27,7 @@ const side_by_side_columns = 70
 // No letter does anything here, since a disqualified typist may not have looked up yet.
 pub fn show(edit heat: Heat, is_saving: Bool) {
   race = heat.race
-  found = report.temptations(race)
+  found = tempting_words.temptations(race)
   selected = found.get(heat.selected_word)
   ui.column(height: :fill, padding: (1, 0), () => {
     if heat.shows_photo and selected is some(temptation) {

@@ -61,7 +61,7 @@ const last_bus = Script { league: :olympic, passage: 1, gap: 100ms }
 
 // The seventh key is the only burst, and the report's only line.
 fn expect_warned_at_seventh_key(race: Race) {
-  expect race.footfalls[6].stride.is_burst() and report.temptations(race).size == 1
+  expect race.footfalls[6].stride.is_burst() and tempting_words.temptations(race).size == 1
   screen = report_words(race)
   expect screen.contains(" 1 rushed key 1 warning")
   expect screen.contains("│ punctual 1 WARNED by judge 5")
@@ -167,7 +167,7 @@ test "the arrows reach every word of a long report" {
     typist.step(edit race, if is_safe and race.steps % 3 == 0 { 50ms } else { 200ms })
   }
 
-  found = report.temptations(race)
+  found = tempting_words.temptations(race)
   var player = watching(race, final_pause)
   expect found.size > 15  // More than the list has room for.
   for line in found {
@@ -195,7 +195,7 @@ test "a narrow window has room for a long word and its verdict" {
   race = typist.ragged_race(passages.all[4].text, 5, 4)
   var player = watching(race, final_pause)
   player.session.resize((44, 12))
-  first = report.temptations(race)[0]
+  first = tempting_words.temptations(race)[0]
   row = "Ornithologists {first.keys} {first.worst.verdict().first_bytes(10)}"
   expect player.screen_words().contains(row)
 
@@ -220,7 +220,7 @@ test "the report shows each of its words and verdicts in any window" (
   player.app.compare_with(Book.new())
   player.app.is_saving = false  // With that, the report has all the remarks that it can.
   if shows_photo { player.press("\t") }
-  for line in report.temptations(race) {
+  for line in tempting_words.temptations(race) {
     // The longest verdict takes a window of 50 columns. Its start is enough to tell what it is.
     verdict = line.worst.verdict()
     shown = if size.0 >= 50 { verdict[..] } else { verdict.first_bytes(10) }

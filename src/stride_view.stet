@@ -2,10 +2,12 @@
 // of them.
 import extra/term_ui as ui
 import extra/tui { Frame, Style }
+import ./bursts
 import ./race { Race, warnings_to_disqualify }
-import ./report
 import ./rhythm { Stride }
 import ./styles
+import ./watchers
+import ./words
 
 const height = 3
 const chart_width = 18
@@ -123,7 +125,7 @@ fn warning_cards(race: Race) {
 }
 
 fn exposure_label(race: Race, time: Duration) {
-  match report.exposure(race.field, race.steps, time) {
+  match watchers.exposure(race.field, race.steps, time) {
     :blind_spot => ui.label("No judge is looking", style: styles.safe)
     :screened(judge, rival) =>
       ui.label("{rival.title} hides you from judge {judge.number}", style: styles.safe)
@@ -146,8 +148,8 @@ fn news(race: Race, time: Duration) {
 }
 
 fn walking_news(race: Race, time: Duration) {
-  if report.newsworthy_burst(race, time - news_time) is some(burst) {
-    word = report.word_at(race.passage, burst.footfall.at).spelling(race.passage)
+  if bursts.newsworthy_burst(race, time - news_time) is some(burst) {
+    word = words.word_at(race.passage, burst.footfall.at).spelling(race.passage)
     ui.label("Ran \"{word}\": {burst.verdict()}", style: styles.of_burst(burst))
   } else if race.steps == 0 {
     ui.label("WALK!", style: styles.safe)

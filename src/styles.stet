@@ -1,6 +1,6 @@
 // The styles and formats that the screens share.
 import extra/tui { Style }
-import ./report { Burst }
+import ./bursts { Burst }
 import ./units
 
 pub const plain = Style {}

@@ -1,9 +1,9 @@
 import ./league { League }
 import ./passages
-import ./rivals { Pace }
+import ./rivals { Pace, Rival }
 import ./typist { burst_at, lonely_lap, one_lap, ragged_race, step, walk_to }
 
-fn tempting_words(race: Race) -> List<(Text, Int, Bool)> {
+fn listed(race: Race) -> List<(Text, Int, Bool)> {
   temptations(race)
     .map(found => (found.word.spelling(race.passage), found.keys, found.worst.is_warned))
 }
@@ -17,19 +17,19 @@ test "a clean race has no tempting words" {
 test "each rushed word is named, whether or not it was seen" {
   var race = lonely_lap()
   burst_at(edit race, [19, 20, 41, 167])
-  expect tempting_words(race) == [("the", 2, true), ("cat", 1, false), ("stops", 1, true)]
+  expect listed(race) == [("the", 2, true), ("cat", 1, false), ("stops", 1, true)]
 }
 
 test "a rushed space belongs to the word before it" {
   var race = lonely_lap()
   burst_at(edit race, [39])
-  expect race.passage[39] == ' ' and tempting_words(race) == [("the", 1, false)]
+  expect race.passage[39] == ' ' and listed(race) == [("the", 1, false)]
 }
 
 test "a word that runs into a judge's view is reported by its warning" {
   var race = lonely_lap()
   burst_at(edit race, [51, 52, 53])
-  expect tempting_words(race) == [("cat", 3, true)]
+  expect listed(race) == [("cat", 3, true)]
   expect temptations(race)[0].worst.footfall.at == 52
 }
 
@@ -134,7 +134,7 @@ test "a real word can be warned by two judges" {
   text = passages.all[3].text
   var race = Race.new(text, 300, :olympic)
   burst_at(edit race, [11, 19])
-  expect tempting_words(race) == [("gazpacho", 1, true), ("gazpacho", 1, true)]
+  expect listed(race) == [("gazpacho", 1, true), ("gazpacho", 1, true)]
   expect plain_report(text, race).size == 2
 }
 
@@ -142,16 +142,5 @@ test "a rushed wrong key is reported with the word that was due" {
   var race = lonely_lap()
   walk_to(edit race, 40)
   race.strike(' ', race.last_time() + 10ms)
-  expect tempting_words(race) == [("cat", 1, false)]
-}
-
-test "the walker is told that they're in sight exactly when they are" (pace: Pace, lead: i8) {
-  field = Field { pace, distance: 168 }
-  for steps in 0..168 {
-    time = 12s * (steps + lead / 8) / pace
-    for judge in Judge.all {
-      expect (exposure(field, steps, time) == :in_sight(judge))
-        == (judge.sight_of(field.scene(steps, time)) == :clear)
-    }
-  }
+  expect listed(race) == [("cat", 1, false)]
 }
