@@ -14,7 +14,7 @@ pub fn temptations(race: Race) -> List<Temptation> {
   // Every word with a burst is named.
   claim every footfall in race.footfalls {
     if footfall.stride.is_burst() {
-      any line in result { line.word.start <= footfall.at < line.word.end }
+      any line in result { line.word.has(footfall.at) }
     }
   }
 
@@ -46,7 +46,7 @@ pub fn temptations(race: Race) -> List<Temptation> {
   for index in 0..race.footfalls.size {
     invariant every footfall in race.footfalls[..index] {
       if footfall.stride.is_burst() {
-        any line in found { line.word.start <= footfall.at < line.word.end }
+        any line in found { line.word.has(footfall.at) }
       }
     }
 
@@ -83,7 +83,7 @@ pub fn temptations(race: Race) -> List<Temptation> {
 
 spec fn is_deserved(line: Temptation, race: Race) -> Bool {
   is_word(line.word, race.passage)
-    and line.word.start <= line.worst.footfall.at < line.word.end
+    and line.word.has(line.worst.footfall.at)
     and line.keys >= 1
     and any index in 0..race.footfalls.size { is_true_account(line.worst, race, index) }
 }
@@ -97,7 +97,7 @@ spec fn shows_warning(line: Temptation, race: Race, warning: Warning) -> Bool {
 // Only the first `struck` footfalls are looked at.
 spec fn is_not_excused(line: Temptation, race: Race, struck: Int) -> Bool {
   line.worst.exposure is :in_sight(_) or every index, footfall in race.footfalls {
-    if index < struck and line.word.start <= footfall.at < line.word.end {
+    if index < struck and line.word.has(footfall.at) {
       every judge: Judge { not is_seen_running(race.field, footfall, judge) }
     }
   }
@@ -118,5 +118,5 @@ spec fn keys_listed(lines: [Temptation], word: Word) -> Int {
 }
 
 spec fn keys_rushed(footfalls: [Footfall], word: Word) -> Int {
-  footfalls.count(footfall => footfall.stride.is_burst() and word.start <= footfall.at < word.end)
+  footfalls.count(footfall => footfall.stride.is_burst() and word.has(footfall.at))
 }

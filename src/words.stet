@@ -17,8 +17,7 @@ pub spec fn is_word(word: Word, passage: [Char]) -> Bool {
 pub fn word_at(passage: [Char], at: Size) -> Word {
   require at < passage.size
   claim never panics
-  claim 0 <= result.start <= at < result.end <= passage.size
-  claim is_word(result, passage)
+  claim is_word(result, passage) and result.has(at)
 
   start = if passage[..at].find_last_where(c => c == ' ') is some(space) { space + 1 } else { 0 }
   end = if passage[at..].find(' ') is some(space) { at + space + 1 } else { passage.size }
