@@ -65,28 +65,12 @@ pub fn Viewpoint.look_at(self, target: Point, rivals: [Point]) -> Sight {
   if rivals.any(rival => blocks(rival, @eye, target)) { :screened } else { :clear }
 }
 
-// No judge sees through a rival. Here the rival is `near` paces of (dx, dy) from the judge, and the
-// walker is further along the same line.
-pub proof fn rivals_are_opaque(
-  judge: Viewpoint,
-  rival: Point,
-  walker: Point,
-  rivals: [Point],
-  dx: Int,
-  dy: Int,
-  near: Int,
-  far: Int,
-) {
-  require rivals.has(rival) and 0 < near < far and (dx != 0 or dy != 0)
-  require rival.x == judge.eye.x + dx * near and rival.y == judge.eye.y + dy * near
-  require walker.x == judge.eye.x + dx * far and walker.y == judge.eye.y + dy * far
-  claim judge.look_at(walker, rivals) != :clear
+// The proofs below say that a rival reaches 1.2 steps, as README.md promises. That's `body_radius`,
+// stated again so that a change to it fails them. It's squared, to save a square root.
+const reach_squared = 12 * 12
 
-  blocks_on_the_line(rival, judge.eye, walker)
-}
-
-// Nor past their elbows. A rival is seldom exactly on the line, so here the rival is anywhere
-// between the two, and the point `near / far` of the way along the line is within 12 of them.
+// No judge sees through a rival, or past their elbows. The rival is anywhere between the two, and
+// the point `near / far` of the way along the line of sight is within their reach.
 pub proof fn elbows_are_opaque(
   judge: Viewpoint,
   rival: Point,
@@ -100,7 +84,7 @@ pub proof fn elbows_are_opaque(
   spec miss_y = (rival.y - eye.y) * far - line.y * near
 
   require rivals.has(rival) and 0 < near < far
-  require miss_x * miss_x + miss_y * miss_y <= 12 * 12 * far * far
+  require miss_x * miss_x + miss_y * miss_y <= reach_squared * far * far
   require 0 < dot(line, eye.to(rival)) < dot(line, line)
 
   claim judge.look_at(walker, rivals) != :clear
@@ -108,7 +92,7 @@ pub proof fn elbows_are_opaque(
   nearest_is_square_on(line.x, line.y, miss_x, miss_y, cross(line, eye.to(rival)), far)
 }
 
-// No other rival gives cover. One who does is within 12 of a point strictly between the eye and the
+// No other rival gives cover. One who does can reach a point strictly between the eye and the
 // target, which is `near / far` of the way along.
 pub proof fn cover_ends_at_the_elbows(rival: Point, eye: Point, target: Point) {
   spec (x, y) = (target.x - eye.x, target.y - eye.y)
@@ -120,7 +104,7 @@ pub proof fn cover_ends_at_the_elbows(rival: Point, eye: Point, target: Point) {
   require blocks(rival, eye, target)
 
   claim 0 < near < far
-  claim miss_x * miss_x + miss_y * miss_y <= 12 * 12 * far * far
+  claim miss_x * miss_x + miss_y * miss_y <= reach_squared * far * far
 
   square_on_is_in_reach(x, y, miss_x, miss_y, cross(eye.to(target), eye.to(rival)), far)
 }
@@ -128,15 +112,15 @@ pub proof fn cover_ends_at_the_elbows(rival: Point, eye: Point, target: Point) {
 // The miss is square on to the line, so its length is the line's times `aside`.
 proof fn square_on_is_in_reach(x: Int, y: Int, miss_x: Int, miss_y: Int, aside: Int, far: Int) {
   require miss_x == -y * aside, miss_y == x * aside, far == x * x + y * y
-  require far > 0, aside * aside <= 144 * far
-  claim miss_x * miss_x + miss_y * miss_y <= 144 * far * far
+  require far > 0, aside * aside <= reach_squared * far
+  claim miss_x * miss_x + miss_y * miss_y <= reach_squared * far * far
 }
 
 // No point of a line is nearer than the one that's square on, which is the one that `blocks` takes.
 proof fn nearest_is_square_on(x: Int, y: Int, miss_x: Int, miss_y: Int, aside: Int, scale: Int) {
   require scale > 0 and aside * scale == x * miss_y - y * miss_x
-  require miss_x * miss_x + miss_y * miss_y <= 144 * scale * scale
-  claim aside * aside <= 144 * (x * x + y * y)
+  require miss_x * miss_x + miss_y * miss_y <= reach_squared * scale * scale
+  claim aside * aside <= reach_squared * (x * x + y * y)
 
   length = x * x + y * y
   miss = miss_x * miss_x + miss_y * miss_y
@@ -151,12 +135,6 @@ proof fn nearest_is_square_on(x: Int, y: Int, miss_x: Int, miss_y: Int, aside: I
 
 // Divides both sides by `scale`. Each of these numbers is a square.
 proof fn cancel_scale(aside: Int, scale: Int, length: Int, miss: Int) {
-  require scale > 0, length >= 0, miss <= 144 * scale, aside * scale <= length * miss
-  claim aside <= 144 * length
-}
-
-proof fn blocks_on_the_line(rival: Point, eye: Point, target: Point) {
-  require cross(eye.to(target), eye.to(rival)) == 0
-  require 0 < dot(eye.to(target), eye.to(rival)) < dot(eye.to(target), eye.to(target))
-  claim blocks(rival, eye, target)
+  require scale > 0, length >= 0, miss <= reach_squared * scale, aside * scale <= length * miss
+  claim aside <= reach_squared * length
 }
