@@ -4,7 +4,7 @@ import ./book { Book }
 import ./league { League }
 import ./passages
 import ./record { Record }
-import ./styles
+import ./wording
 
 const title_width = 20
 const record_width = 18
@@ -32,5 +32,5 @@ fn record_row(title: Str, cells: [Text]) {
 
 fn cell(record: Record?) -> Text {
   best = record else return "-".pad_start(9)
-  "{styles.official_time(best.hundredths).pad_start(9)} {"{best.speed}".pad_start(3)} wpm"
+  "{wording.official_time(best.time()).pad_start(9)} {"{best.speed}".pad_start(3)} wpm"
 }

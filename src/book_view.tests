@@ -1,6 +1,7 @@
 import ./player { in_lobby }
 import ./typist { Script }
 import ./units
+import ./wording
 
 test "r opens the book, and Esc or Enter only closes it" {
   var player = in_lobby(40)
@@ -22,7 +23,7 @@ test "a full book fits the screen, with each record in its place" {
       race = Script { league, passage: number, gap, odd_gaps: [(30, 0s), (90, 0s)] }.race()
       player.app.book.enter(race)
       speed = units.words_per_minute(race.steps, race.last_time()) else panic("it took no time")
-      row.add(" {styles.result_time(race.last_time())} {speed} wpm")
+      row.add(" {wording.official_time(race.last_time())} {speed} wpm")
     }
 
     rows.push(row)

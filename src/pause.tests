@@ -2,7 +2,7 @@
 import ./app { countdown }
 import ./league { League }
 import ./player { Player, at_the_gun, in_lobby }
-import ./styles
+import ./wording
 
 const paused = "PAUSED: type to go on"
 
@@ -98,7 +98,7 @@ test "a steady typist isn't called running for pressing Tab just after a key" {
   }
 
   screen = player.finish()
-  expect screen.contains("YOU WON in {styles.result_time(32200ms + tab_gap * 3)}")
+  expect screen.contains("YOU WON in {wording.official_time(32200ms + tab_gap * 3)}")
   expect screen.contains(" 0 rushed keys 0 warnings")
   expect screen.contains("would have found it clean") == (player.app.league != :olympic)
 }

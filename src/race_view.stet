@@ -8,6 +8,7 @@ import ./stride_view
 import ./styles
 import ./track_view
 import ./units
+import ./wording
 
 // How often the rivals and the clock are redrawn.
 const frame_time = 50ms
@@ -50,8 +51,8 @@ pub fn show(edit heat: Heat, clock: Time) {
 
 fn scoreboard(race: Race, time: Duration, offers_tab: Bool) {
   ui.row(gap: 3, padding: (1, 0), () => {
-    ui.label(styles.stopwatch(time), style: styles.strong)
-    ui.label(placing.place_at(race, time).map(styles.ordinal) else "DQ", style: styles.strong)
+    ui.label(wording.running_time(time), style: styles.strong)
+    ui.label(placing.place_at(race, time).map(wording.ordinal) else "DQ", style: styles.strong)
     ui.label("{race.passage.size - race.steps} to go", align: :right, width: :fixed(9))
     if units.words_per_minute(race.steps, time) is some(speed) { ui.label("{speed} wpm") }
     ui.spacer()

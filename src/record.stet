@@ -38,6 +38,8 @@ pub spec fn is_eligible(race: Race) -> Bool {
 // A finish as the report showed it. `speed` is in words a minute.
 pub data Record { hundredths: Size, speed: Int }
 
+pub fn Record.time(self) -> Duration { 10ms * @hundredths }
+
 pub spec fn is_earned(record: Record, race: Race) -> Bool {
   is_eligible(race)
     and record.hundredths == race.last_time().micros() / 10_000

@@ -11,6 +11,7 @@ import ./styles
 import ./tempting_words { Temptation }
 import ./track_view
 import ./units
+import ./wording
 
 const word_columns = [
   ui.TableColumn { title: "Word", width: :fixed(16) },
@@ -65,8 +66,11 @@ fn headline(race: Race, notes: [Run]) {
   time = race.last_time()
   ui.column(padding: (1, 1), () => {
     if placing.final_place(race) is some(place) {
-      outcome = if place == 1 { "YOU WON" } else { "You finished {styles.ordinal(place)}" }
-      ui.label("{race.league.title}: {outcome} in {styles.result_time(time)}", style: styles.safe)
+      outcome = if place == 1 { "YOU WON" } else { "You finished {wording.ordinal(place)}" }
+      ui.label(
+        "{race.league.title}: {outcome} in {wording.official_time(time)}",
+        style: styles.safe,
+      )
     } else {
       judges = race.warnings.map(warning => "{warning.judge.number}").join(", ")
       ui.label("{race.league.title}: DISQUALIFIED by judges {judges}", style: styles.alarm)
@@ -100,7 +104,7 @@ fn remarks(race: Race, comparison: Comparison?, is_saving: Bool) -> List<Run> {
   }
 
   if not is_saving {
-    lines.push(Run { text: styles.not_saving, style: styles.alarm })
+    lines.push(Run { text: wording.not_saving, style: styles.alarm })
   }
 
   lines
@@ -135,7 +139,7 @@ fn result_line(place: Int, standing: Standing) {
   name = (standing.rival?.title else "You").pad_end(5)
   style = if standing.rival is none { styles.walker } else { styles.plain }
   if standing.time is some(time) {
-    ui.label("{styles.ordinal(place)}  {name} {styles.result_time(time)}", style: style)
+    ui.label("{wording.ordinal(place)}  {name} {wording.official_time(time)}", style: style)
   } else {
     ui.label("DQ   {name}", style: style)
   }
@@ -171,7 +175,7 @@ fn word_list(race: Race, found: [Temptation], selected: Size, height: ui.Length)
 fn photo(race: Race, temptation: Temptation) {
   footfall = temptation.worst.footfall
   word = temptation.word.spelling(race.passage)
-  caption = "\"{word}\" at {styles.result_time(footfall.time)}: {timing(footfall.stride)}"
+  caption = "\"{word}\" at {wording.official_time(footfall.time)}: {timing(footfall.stride)}"
   ui.label(caption, style: styles.strong, align: :center)
   track_view.show(race, footfall.at, footfall.time)
 }

@@ -9,6 +9,7 @@ import ./record { Record }
 import ./report_view
 import ./styles
 import ./track_view
+import ./wording
 
 const pace_step = 5
 
@@ -50,7 +51,7 @@ fn lobby(edit app: App, time: Time) {
     ui.label("↑ ↓  Passage  {passage.title}, {passage.text.size} steps", style: styles.strong)
     ui.label("← →  Rivals   about {app.pace} words a minute", style: styles.strong)
     ui.label("     Record   {record_text(app.book.best(app.league, passage.text))}")
-    ui.label(if app.is_saving { "" } else { styles.not_saving }, style: styles.alarm)
+    ui.label(if app.is_saving { "" } else { wording.not_saving }, style: styles.alarm)
     ui.key_help()
   })
 
@@ -66,7 +67,7 @@ fn lobby(edit app: App, time: Time) {
 
 fn record_text(record: Record?) -> Text {
   best = record else return "none yet"
-  "{styles.official_time(best.hundredths)}, at {best.speed} words a minute"
+  "{wording.official_time(best.time())}, at {best.speed} words a minute"
 }
 
 // A race that walks itself, over and over, to show how the light and the shadows move.

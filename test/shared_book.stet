@@ -9,7 +9,7 @@ import unix { Process }
 import /src/book_file { Choice }
 import /src/passages
 import /src/race { Race }
-import /src/styles
+import /src/wording
 import ./real_game { Game, program }
 
 const time_limit = 1m
@@ -80,7 +80,7 @@ fn check(setup: Setup, number: Int) {
   file_details.make_symlink_below(io.Folder.open_to_edit("."), "link{number}", "{number}/book")
   name = if setup.route == :by_link { "link{number}" } else { "{number}/book" }
   game = start(name, setup.is_privileged)
-  has_warned = game.read_until("record book", time_limit).contains(styles.not_saving)
+  has_warned = game.read_until("record book", time_limit).contains(wording.not_saving)
   if io.stat(book) != before or io.list_names(folder) != names {
     panic("starting the game changed something: {setup}")
   }
