@@ -10,13 +10,23 @@ const title_width = 20
 const record_width = 18
 
 pub fn show(book: Book) {
+  ui.column(height: :fill, padding: (1, 0), () => {
+    records(book)
+    weak_words(book)
+    ui.key_help()
+  })
+}
+
+fn records(book: Book) {
   ui.panel("Records", padding: (1, 0), () => {
     record_row("", League.all.map(league => league.title.pad_start(9)))
     for passage in passages.all {
       record_row(passage.title, League.all.map(league => cell(book.best(league, passage.text))))
     }
   })
+}
 
+fn weak_words(book: Book) {
   ui.panel("Words that tempt you most", height: :fill, padding: (1, 0), () => {
     words = book.weak_words()
     if words.is_empty() { ui.label("None yet.") }
