@@ -1,6 +1,7 @@
 // The record book's screen.
 import extra/term_ui as ui
 import ./book { Book }
+import ./layout
 import ./league { League }
 import ./passages
 import ./record { Record }
@@ -10,7 +11,7 @@ const title_width = 20
 const record_width = 18
 
 pub fn show(book: Book) {
-  ui.column(height: :fill, padding: (1, 0), () => {
+  ui.column(height: :fill, padding: layout.margin, () => {
     records(book)
     weak_words(book)
     ui.key_help()

@@ -1,6 +1,7 @@
 // The lobby, where the player chooses the next race.
 import extra/term_ui as ui
 import ./app { App, Time }
+import ./layout
 import ./passages
 import ./race { Race }
 import ./record { Record }
@@ -12,7 +13,7 @@ const pace_step = 5
 
 pub fn show(edit app: App, time: Time) {
   ui.label("T Y P E   W I T H O U T   R U N N I N G", style: styles.strong, align: :center)
-  ui.column(padding: (1, 0), () => exhibition(time.now))
+  ui.column(padding: layout.margin, () => exhibition(time.now))
   ui.column(padding: (2, 0), () => {
     ui.text(
       "You're the @, and each right key is a step. A key more than {app.league.limit_in_words} "

@@ -1,6 +1,7 @@
 // The screen during a race.
 import extra/term_ui as ui
 import ./app { Heat, Time }
+import ./layout
 import ./passage_view
 import ./placing
 import ./race { Race }
@@ -12,9 +13,6 @@ import ./wording
 
 // How often the rivals and the clock are redrawn.
 const frame_time = 50ms
-
-// In a narrower window, the hint about Tab would crowd out the clock.
-const min_columns_for_tab = 68
 
 pub fn show(edit heat: Heat, clock: Time) {
   now = clock.now
@@ -38,9 +36,10 @@ pub fn show(edit heat: Heat, clock: Time) {
 
   race = heat.race
   time = heat.time(now)
-  ui.column(padding: (1, 0), () => {
+  ui.column(padding: layout.margin, () => {
     ui.with_size(height: :fixed(1), (columns, _) => {
-      scoreboard(race, max(time, 0s), heat.is_running(now) and columns >= min_columns_for_tab)
+      has_room = layout.window_width(columns) >= layout.min_width_for_tab_hint
+      scoreboard(race, max(time, 0s), heat.is_running(now) and has_room)
     })
 
     track_view.show(race, race.steps, time)

@@ -2,6 +2,7 @@
 import extra/term_ui as ui
 import extra/tui { Run }
 import ./app { Heat }
+import ./layout
 import ./passage_view
 import ./placing { Standing }
 import ./race { Race }
@@ -22,15 +23,12 @@ const word_columns = [
 // Seven walkers and a border. In a short window, what's above the words gives way to this many.
 const results_rows = 9
 
-// With fewer, the results would crowd out the verdicts, so they take the passage's place.
-const side_by_side_columns = 70
-
 // No letter does anything here, since a disqualified typist may not have looked up yet.
 pub fn show(edit heat: Heat, is_saving: Bool) {
   race = heat.race
   found = tempting_words.temptations(race)
   selected = found.get(heat.selected_word)
-  ui.column(height: :fill, padding: (1, 0), () => {
+  ui.column(height: :fill, padding: layout.margin, () => {
     if heat.shows_photo and selected is some(temptation) {
       photo(race, temptation)
       heat.selected_word = word_list(race, found, heat.selected_word, :fixed(7))
@@ -38,7 +36,7 @@ pub fn show(edit heat: Heat, is_saving: Bool) {
       notes = remarks(race, heat.comparison, is_saving)
       headline(race, notes)
       ui.with_size((columns, rows) => {
-        is_wide = columns >= side_by_side_columns
+        is_wide = layout.window_width(columns) >= layout.min_width_for_passage
 
         // Where the results are above the words, it's the words that make room for the remarks.
         word_rows = if is_wide { results_rows } else { results_rows - notes.size }

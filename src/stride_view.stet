@@ -3,6 +3,7 @@
 import extra/term_ui as ui
 import extra/tui { Frame, Style }
 import ./bursts
+import ./layout
 import ./race { Race, warnings_to_disqualify }
 import ./rhythm { Stride }
 import ./styles
@@ -12,9 +13,6 @@ import ./words
 const height = 3
 const chart_width = 18
 
-// In a narrower window, the chart would crowd out the warnings.
-const min_columns_for_chart = 70
-
 // How long a burst stays in the news.
 const news_time = 2s
 
@@ -22,7 +20,7 @@ pub fn show(race: Race, time: Duration, is_paused: Bool) {
   ui.with_size(height: :fixed(height), (columns, _) => {
     ui.row(gap: 2, padding: (1, 0), () => {
       ui.canvas(width: :fixed(5), (edit frame) => draw_figure(edit frame, race))
-      if columns >= min_columns_for_chart { chart(race) }
+      if layout.window_width(columns) >= layout.min_width_for_chart { chart(race) }
       ui.column(width: :fill, () => {
         warning_cards(race)
         if is_paused {
