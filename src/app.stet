@@ -39,7 +39,7 @@ pub data App {
   passage: Size = 0,
   heat: Heat? = none,       // There's none in the lobby.
   book: Book = Book.new(),  // as this game last read or saved it
-  is_saving: Bool = true,
+  can_save: Bool = true,    // whether the last save worked, or else the first looks likely to
   shows_book: Bool = false,
 }
 
@@ -91,10 +91,8 @@ pub fn App.take_result(edit self) -> Race? {
   heat.race
 }
 
-// Takes the book as it stands at the end of the heat.
-pub fn App.compare_with(edit self, take book: Book) {
-  if edit @heat is some(heat) { heat.comparison = book.compare(heat.race) }
-  @book = book
+pub fn App.set_comparison(edit self, comparison: Comparison?) {
+  if edit @heat is some(heat) { heat.comparison = comparison }
 }
 
 // Any character ends a pause, and is struck where the clock stopped.

@@ -8,6 +8,7 @@ import ./book { Book, adds_only, keeps_records }
 import ./league { League }
 import ./passages
 import ./race { Race }
+import ./record { Comparison }
 import ./rivals { Pace }
 
 // What the lobby offers.
@@ -45,11 +46,15 @@ fn decode(contents: [u8]) -> Saved? {
   bytes.try_decode<Saved>(sealed.saved)
 }
 
-// What a file with these contents holds once the race is in it.
-fn with_race(contents: [u8], race: Race, next: Choice) -> List<u8> {
+// The book with a race in it, and how that race compared with the record that stood before.
+pub data Entered { book: Book, comparison: Comparison? }
+
+// Enters a race in the book that a file with these contents holds. It returns the file's new
+// contents too.
+fn with_race(contents: [u8], race: Race, next: Choice) -> (Entered, List<u8>) {
   claim fails == (decode(contents) is none)
   claim if succeeds {
-    if decode(result) returns found {
+    if decode(result.1) returns found {
       decode(contents) is some(before)
         and found is some(after)
         and keeps_records(before.book, after.book)
@@ -58,9 +63,10 @@ fn with_race(contents: [u8], race: Race, next: Choice) -> List<u8> {
   }
 
   var saved = decode(contents) else fail NotABook {}
+  comparison = saved.book.compare(race)
   saved.book.enter(race)
   saved.next = next
-  encode(saved)
+  (Entered { book: saved.book, comparison }, encode(saved))
 }
 
 pub fn read(file: Path) -> Saved {
@@ -82,9 +88,15 @@ fn is_pinned(file: Path) -> Bool {
     and FileControl.remove_folder_in(folder, name.bytes) is :failed(:denied)
 }
 
-data Untouched {}
+data Rehearsed {}
 
-// Whether a save looks likely to work. It goes as far as taking its turn, and changes nothing.
+// Goes through a save as far as taking its turn, and fails where that would. Whatever a closure
+// returns, `io.update` would create a missing file, so this one backs out by failing.
+fn rehearse_save(file: Path) {
+  io.update(file, max_bytes, max_wait, _ => fail Rehearsed {}) catch Rehearsed(_) {}
+}
+
+// Whether a save looks likely to work. It changes nothing.
 pub fn is_writable(file: Path) -> Bool {
   {
     if io.exists(file) {
@@ -92,22 +104,22 @@ pub fn is_writable(file: Path) -> Bool {
       if is_pinned(file) { return false }
     }
 
-    io.update(file, max_bytes, max_wait, _ => fail Untouched {})
-  } catch e {
-    return e is Untouched(_)
+    rehearse_save(file)
+    true
+  } catch _ {
+    false
   }
-
-  true
 }
 
-// Saves a race in the book as the file has it now, and returns that book, without the race. Games
-// take turns here, and the file is replaced whole or not at all.
-pub fn enter(file: Path, race: Race, next: Choice) -> Book {
-  var found = List<u8>()
+// Saves a race in the book as the file has it now. Games take turns here, and the file is replaced
+// whole or not at all.
+pub fn enter(file: Path, race: Race, next: Choice) -> Entered {
+  var saved: Entered? = none
   io.update(file, max_bytes, max_wait, contents => {
-    found = copy (contents else [])
-    with_race(found, race, next)
+    (entered, new_contents) = with_race(contents else [], race, next)
+    saved = entered
+    new_contents
   })
 
-  (decode(found) else panic("only a book is updated")).book
+  saved else panic("an update that succeeds has called its closure")
 }

@@ -20,7 +20,8 @@ fn good_file() -> List<u8> {
 test "a missing or empty file is a new book" {
   if each(false, true) { Fs.files["book"] = [] }
   expect read("book") == Saved { book: Book.new(), next: none }
-  expect enter("book", finish(200ms).race(), choice) == Book.new()
+  expect enter("book", finish(200ms).race(), choice)
+    == Entered { book: book_of([finish(200ms)]), comparison: :first }
   expect read("book") == Saved { book: book_of([finish(200ms)]), next: choice }
 }
 

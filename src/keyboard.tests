@@ -156,7 +156,7 @@ fn play_plainly(edit app: App, keys: [(Duration, Text)]) -> ui.Ending {
 // Leaves out what saving changes.
 fn without_book(app: App) -> App {
   heat = app.heat.map(it => Heat { ..it, is_result_taken: false, comparison: none })
-  App { ..app, heat, book: Book.new(), is_saving: true }
+  App { ..app, heat, book: Book.new(), can_save: true }
 }
 
 test "keys do the same, however slow the terminal is and however far behind the screen" (

@@ -26,7 +26,7 @@ pub fn show(edit app: App, time: Time) {
     ui.label("↑ ↓  Passage  {passage.title}, {passage.text.size} steps", style: styles.strong)
     ui.label("← →  Rivals   about {app.pace} words a minute", style: styles.strong)
     ui.label("     Record   {record_text(app.book.best(app.league, passage.text))}")
-    ui.label(if app.is_saving { "" } else { wording.not_saving }, style: styles.alarm)
+    ui.label(if app.can_save { "" } else { wording.not_saving }, style: styles.alarm)
     ui.key_help()
   })
 

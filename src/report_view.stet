@@ -24,7 +24,7 @@ const word_columns = [
 const results_rows = 9
 
 // No letter does anything here, since a disqualified typist may not have looked up yet.
-pub fn show(edit heat: Heat, is_saving: Bool) {
+pub fn show(edit heat: Heat, can_save: Bool) {
   race = heat.race
   found = tempting_words.temptations(race)
   selected = found.get(heat.selected_word)
@@ -33,7 +33,7 @@ pub fn show(edit heat: Heat, is_saving: Bool) {
       photo(race, temptation)
       heat.selected_word = word_list(race, found, heat.selected_word, :fixed(7))
     } else {
-      notes = remarks(race, heat.comparison, is_saving)
+      notes = remarks(race, heat.comparison, can_save)
       headline(race, notes)
       ui.with_size((columns, rows) => {
         is_wide = layout.window_width(columns) >= layout.min_width_for_passage
@@ -87,9 +87,9 @@ fn headline(race: Race, notes: [Run]) {
 }
 
 // A line each, under the headline.
-fn remarks(race: Race, comparison: Comparison?, is_saving: Bool) -> List<Run> {
+fn remarks(race: Race, comparison: Comparison?, can_save: Bool) -> List<Run> {
   var lines = List<Run>()
-  if comparison is some(found) { lines.push(record_remark(found, is_saving)) }
+  if comparison is some(found) { lines.push(record_remark(found, can_save)) }
 
   bars = record.bars(race)
   if race.status() == :finished and not bars.is_empty() {
@@ -101,7 +101,7 @@ fn remarks(race: Race, comparison: Comparison?, is_saving: Bool) -> List<Run> {
     lines.push(Run { text: "{league.title} would have {second_opinion(race.rejudged(league))}" })
   }
 
-  if not is_saving {
+  if not can_save {
     lines.push(Run { text: wording.not_saving, style: styles.alarm })
   }
 

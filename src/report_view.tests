@@ -217,8 +217,8 @@ test "the report shows each of its words and verdicts in any window" (
   race = typist.ragged_race(passages.all[Int(seed) % passages.all.size].text, pace, seed, league)
   var player = watching(race, final_pause)
   player.session.resize(size)
-  player.app.compare_with(Book.new())
-  player.app.is_saving = false  // With that, the report has all the remarks that it can.
+  player.app.set_comparison(Book.new().compare(race))
+  player.app.can_save = false  // With that, the report has all the remarks that it can.
   if shows_photo { player.press("\t") }
   for line in tempting_words.temptations(race) {
     // The longest verdict takes a window of 50 columns. Its start is enough to tell what it is.

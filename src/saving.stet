@@ -3,7 +3,10 @@ import cli
 import io
 import settings
 import ./app { App }
-import ./book_file
+import ./book { Book }
+import ./book_file { Choice }
+import ./race { Race }
+import ./record { Comparison }
 
 // Where the book is kept. `folder` is the game's own, which it makes if it has to.
 pub data Place { file: Path, folder: Path? }
@@ -28,29 +31,40 @@ fn Place.make_folder(self) {
 
 // Reads the book, and offers the race that it says is next.
 pub fn open(edit app: App, place: Place?) {
-  app.is_saving = false
+  app.can_save = false
   at = place else return
   saved = book_file.read(at.file) catch _ { return }
   app.book = saved.book
   if saved.next is some(next) { app.choose(next) }
 
   at.make_folder() catch _ { return }
-  app.is_saving = book_file.is_writable(at.file)
+  app.can_save = book_file.is_writable(at.file)
 }
 
 // Saves the result if a race has just ended. It's done before the game takes another key, so no key
 // can quit first, and a signal waits for it.
 pub fn save_result(edit app: App, place: Place?) {
   race = app.take_result() else return
-  app.is_saving = false
-  at = place else return
-  as_cleanup(() => {
-    // A book that can't be saved may still be read, to compare with.
-    app.compare_with(book_file.read(at.file).book)
+  outcome = as_cleanup(() => save(try place, race, app.next_choice()))
+  app.can_save = outcome?.is_saved else false
+  if outcome is some(known) {
+    app.book = known.book
+    app.set_comparison(known.comparison)
+  }
+}
 
-    at.make_folder()
-    app.compare_with(book_file.enter(at.file, race, app.next_choice()))
-    app.book.enter(race)
-    app.is_saving = true
-  }) catch _ {}
+// The book as its file has it after a save, which may have failed, and how the race compared with
+// the record.
+data Outcome { book: Book, comparison: Comparison?, is_saved: Bool }
+
+// Returns none if the book can't even be read.
+fn save(place: Place, race: Race, next: Choice) -> Outcome? {
+  before = book_file.read(place.file) catch _ { return none }
+  {
+    place.make_folder()
+    after = book_file.enter(place.file, race, next)
+    Outcome { book: after.book, comparison: after.comparison, is_saved: true }
+  } catch _ {
+    Outcome { book: before.book, comparison: before.book.compare(race), is_saved: false }
+  }
 }

@@ -10,7 +10,7 @@ import ./report_view
 pub fn show(edit app: App, time: Time) {
   if edit app.heat is some(heat) {
     if heat.is_report_due(time.now) {
-      report_view.show(edit heat, app.is_saving)
+      report_view.show(edit heat, app.can_save)
       if ui.is_pressed(:enter, help: "next race") { app.leave_heat() }
     } else {
       race_view.show(edit heat, time)
