@@ -6,14 +6,14 @@ import ./league { League }
 import ./passages
 import ./race { Race }
 import ./record { Comparison }
-import ./rhythm { Rest }
+import ./rhythm { StoppedTime }
 import ./rivals { Pace, fastest_pace, slowest_pace }
 import ./units
 
 pub const countdown = 3s
 
 // How long the end of a race stays on the screen, before the report.
-pub const final_pause = 1500ms
+pub const report_delay = 1500ms
 
 // The next field's pace, as a percentage of the player's last speed. It leaves only the best rival
 // faster than they were, and not by much.
@@ -103,7 +103,7 @@ pub fn Heat.strike(edit self, key: Char, time: Time) {
   claim @race.passage == (old @race).passage
     and @race.field == (old @race).field
     and @race.league == (old @race).league
-    and @race.was_paused == (old @race).was_paused
+    and @race.was_stopped == (old @race).was_stopped
 
   // Each key is one footfall, timed from the gun.
   claim if now < @gun or (old @race).status() != :walking {
@@ -113,7 +113,7 @@ pub fn Heat.strike(edit self, key: Char, time: Time) {
       and @race.footfalls == (old @race).footfalls + [last]
       and last.key == key
       and last.time == now - @gun
-      and last.stride.rest == now - (old @paused_at else now) + (time.away - old @away)
+      and last.stride.stopped == now - (old @paused_at else now) + (time.away - old @away)
   }
 
   // However the clock was stopped, a key is judged by all the time since the one before. This asks
@@ -125,7 +125,8 @@ pub fn Heat.strike(edit self, key: Char, time: Time) {
       and now + time.away < forever {
     @last_key_in_real_time() == now + time.away
       and @race.footfalls.last() is some(last)
-      and last.stride.gap + last.stride.rest == now + time.away - (old self).last_key_in_real_time()
+      and last.stride.gap + last.stride.stopped
+        == now + time.away - (old self).last_key_in_real_time()
   }
 
   // A pause takes no time, however long it was: the clock goes on from where it stopped.
@@ -141,10 +142,10 @@ pub fn Heat.strike(edit self, key: Char, time: Time) {
       }
   }
 
-  paused: Rest = time.now - (@paused_at.take() else time.now)
-  away: Rest = time.away - replace(edit @away, time.away)
+  paused: StoppedTime = time.now - (@paused_at.take() else time.now)
+  away: StoppedTime = time.away - replace(edit @away, time.away)
   @gun += paused
-  @race.strike(key, time.now - @gun, rest: paused + away)
+  @race.strike(key, time.now - @gun, stopped: paused + away)
 }
 
 // By a clock that starts with the program, and never stops.
@@ -158,7 +159,7 @@ pub fn Heat.is_running(self, now: Duration) -> Bool {
 // Stops the clock, and so the rivals, until the next character.
 pub fn Heat.pause(edit self, now: Duration) {
   claim if now >= @gun and (old @race).status() == :walking and old @paused_at is none {
-    @race.was_paused
+    @race.was_stopped
       and @race.footfalls == (old @race).footfalls
       and @race.status() == :walking
       and identical(self, Heat { ..old self, race: @race, paused_at: now })
@@ -169,10 +170,10 @@ pub fn Heat.pause(edit self, now: Duration) {
 
   if not @is_running(now) { return }
   @paused_at = now
-  @note_pause(now)
+  @note_stop(now)
 }
 
-pub fn Heat.note_pause(edit self, now: Duration) { @race.pause(now - @gun) }
+pub fn Heat.note_stop(edit self, now: Duration) { @race.note_stop(now - @gun) }
 
 // The race clock. It's negative during the countdown, and stops in a pause and at the end.
 pub fn Heat.time(self, now: Duration) -> Duration {
@@ -180,5 +181,5 @@ pub fn Heat.time(self, now: Duration) -> Duration {
 }
 
 pub fn Heat.is_report_due(self, now: Duration) -> Bool {
-  @race.status() != :walking and now >= @gun + @race.last_time() + final_pause
+  @race.status() != :walking and now >= @gun + @race.last_time() + report_delay
 }

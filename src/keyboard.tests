@@ -6,7 +6,7 @@ import ./main
 import ./plan { AnyInput, Plan, heat_of, plan_to_gun, short_heat, short_passage, warm_up }
 import ./player { final_screen }
 import ./race { Race }
-import ./rhythm { Rest }
+import ./rhythm { StoppedTime }
 import ./view
 
 with main
@@ -63,29 +63,29 @@ test "when the input ends, the keys before that still count" {
   expect app.heat?.race == race
 }
 
-// `away` is how long after a Tab the key comes, in units of 20 ms. It's none if there's no Tab.
-type PausedKey { gap: u8, away: u8? }
+// `pause` is how long after a Tab the key comes, in units of 20 ms. It's none if there's no Tab.
+type PausedKey { gap: u8, pause: u8? }
 
 test "the clock stops as Tab arrives, however long a frame takes to work out" (
   pass_ms: u8,
   keys: [PausedKey; 12],
 ) {
-  var plan = Plan {}, race_time = 0s, expected = List<(Duration, Rest)>()
+  var plan = Plan {}, race_time = 0s, expected = List<(Duration, StoppedTime)>()
   for index, key in keys {
     plan.wait(2ms * Int(key.gap))
     race_time += 2ms * Int(key.gap)
-    if key.away is not none { plan.press(0s, "\t") }
-    rest = 20ms * Int(key.away else 0)
-    plan.press(rest, [short_passage[index]])
-    expected.push((race_time, rest))
+    if key.pause is not none { plan.press(0s, "\t") }
+    stopped = 20ms * Int(key.pause else 0)
+    plan.press(stopped, [short_passage[index]])
+    expected.push((race_time, stopped))
   }
 
   plan.wait(2m)
   var app = short_heat(0s)
   _ = plan.run(edit app, 1ms * Int(pass_ms))
   heat = heat_of(app)
-  expect heat.race.footfalls.map(footfall => (footfall.time, footfall.stride.rest)) == expected
-  expect heat.race.was_paused == keys.any(key => key.away is not none)
+  expect heat.race.footfalls.map(footfall => (footfall.time, footfall.stride.stopped)) == expected
+  expect heat.race.was_stopped == keys.any(key => key.pause is not none)
 }
 
 // Longer than the gap between these tests' keys, as at 1000 by 300.
@@ -124,7 +124,7 @@ test "Enter leaves the report, even if the screen hasn't got to it yet" {
   shrink_window()
   var plan = plan_to_gun()
   plan.press_each(1ms, warm_up)
-  plan.press(each(app.final_pause, 2s), "\r")
+  plan.press(each(app.report_delay, 2s), "\r")
   plan.press(1ms, "q")
 
   var game = App { pace: 5 }
@@ -174,7 +174,7 @@ test "keys do the same, however slow the terminal is and however far behind the 
   }
 
   for timed in inputs {
-    gap = timed.gap.map(units => 60ms + 10ms * Int(units)) else app.final_pause
+    gap = timed.gap.map(units => 60ms + 10ms * Int(units)) else app.report_delay
     bytes = timed.input.bytes.bytes
     if timed.held_up is some(delay) and bytes.size > 1 and timed.input != :rest_of_race {
       plan.press(gap, bytes[..1])

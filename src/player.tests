@@ -2,7 +2,7 @@
 import extra/term_ui as ui
 import extra/tui { Frame }
 import /test/screen_text { squeeze }
-import ./app { App, Heat, Time, countdown, final_pause }
+import ./app { App, Heat, Time, countdown, report_delay }
 import ./league { League }
 import ./passages
 import ./race { Race }
@@ -70,12 +70,12 @@ pub fn Player.burst_at(edit self, steps: [Size]) {
 // Walks to the line, and returns the report's words.
 pub fn Player.finish(edit self) -> Text {
   @walk_to(164)
-  @wait(final_pause)
+  @wait(report_delay)
   @screen_words()
 }
 
 pub fn report_words(race: Race) -> Text {
-  var player = watching(race, final_pause)
+  var player = watching(race, report_delay)
   player.screen_words()
 }
 

@@ -1,6 +1,6 @@
 // One race and its rules. There's no clock here: the caller gives each time, counted from the gun.
 import ./league { League }
-import ./rhythm { Rest, Stride }
+import ./rhythm { StoppedTime, Stride }
 import ./rivals { Field, Pace }
 import ./sight
 import ./track { Judge }
@@ -22,7 +22,7 @@ pub type Race {
   pub readonly steps: Size = 0,
   pub readonly footfalls: List<Footfall> = [],
   pub readonly warnings: List<Warning> = [],
-  pub readonly was_paused: Bool = false,
+  pub readonly was_stopped: Bool = false,  // whether Tab or Ctrl-Z has stopped its clock
 }
   claim @steps <= @passage.size and @field.distance == @passage.size
   // There's one step for each right key in the record, and no other way to move.
@@ -31,9 +31,9 @@ pub type Race {
   claim every method {
     if (old self).status() != :walking { identical(self, old self) }
   }
-  // A pause is never forgotten.
+  // A stop is never forgotten.
   claim every method {
-    if old @was_paused { @was_paused }
+    if old @was_stopped { @was_stopped }
   }
   // Each key was struck at a character of the passage, and the record never goes back in it.
   claim every i, footfall in @footfalls {
@@ -60,7 +60,7 @@ pub type Race {
     every j in 0..i { @warnings[i].judge != @warnings[j].judge }
   }
   // Each footfall is timed from the one before, and is a burst just when it outruns the last nine,
-  // even with its rest counted.
+  // even with its stopped time counted.
   claim every i, footfall in @footfalls {
     footfall.stride.gap == gap_before(@footfalls, i)
       and footfall.stride.league == @league
@@ -75,7 +75,7 @@ pub spec fn gap_before(footfalls: [Footfall], index: Int) -> Duration {
 
 // The same, with any time for which Tab or Ctrl-Z had stopped the clock.
 pub spec fn real_gap_before(footfalls: [Footfall], index: Int) -> Duration {
-  gap_before(footfalls, index) + (footfalls.get(index)?.stride.rest else 0s)
+  gap_before(footfalls, index) + (footfalls.get(index)?.stride.stopped else 0s)
 }
 
 // The last nine gaps between the footfalls that lead up to this one.
@@ -85,7 +85,7 @@ pub spec fn gaps_before(footfalls: [Footfall], index: Int) -> [Duration] {
 
 pub fn Race.new(passage: Str, pace: Pace, league: League) -> Race {
   claim result.passage == passage.char_list() and result.field.pace == pace
-  claim result.league == league and result.footfalls.is_empty() and not result.was_paused
+  claim result.league == league and result.footfalls.is_empty() and not result.was_stopped
 
   characters = passage.char_list()
   Race { field: Field { pace, distance: characters.size }, passage: characters, league }
@@ -135,7 +135,7 @@ fn Race.recent_gaps(self) -> List<Duration> {
 }
 
 // Records a keystroke and has it judged. A wrong key is a footfall too, but on the spot.
-pub fn Race.strike(edit self, key: Char, time: Duration, rest: Rest = 0s) {
+pub fn Race.strike(edit self, key: Char, time: Duration, stopped: StoppedTime = 0s) {
   spec counts = time >= 0s and (old self).status() == :walking
 
   claim never panics
@@ -155,9 +155,9 @@ pub fn Race.strike(edit self, key: Char, time: Duration, rest: Rest = 0s) {
       and footfall.time == time
       and footfall.at == old @steps
       and footfall.stride.gap == time - (old self).last_time()
-      and footfall.stride.rest == rest
+      and footfall.stride.stopped == stopped
       and footfall.stride.is_burst() == rhythm.outruns(
-        footfall.stride.gap + rest,
+        footfall.stride.gap + stopped,
         gaps_before(old @footfalls, old @footfalls.size),
         @league,
       )
@@ -168,12 +168,12 @@ pub fn Race.strike(edit self, key: Char, time: Duration, rest: Rest = 0s) {
       }
   }
 
-  // A warning is never withdrawn, and a pause is never forgotten.
-  claim (old @warnings).is_prefix_of(@warnings) and @was_paused == old @was_paused
+  // A warning is never withdrawn, and a stop is never forgotten.
+  claim (old @warnings).is_prefix_of(@warnings) and @was_stopped == old @was_stopped
 
   if time < 0s or @status() != :walking { return }
 
-  stride = rhythm.measure(time - @last_time(), @recent_gaps(), @league, rest)
+  stride = rhythm.measure(time - @last_time(), @recent_gaps(), @league, stopped)
   footfall = Footfall { key, time, at: @steps, stride }
   @footfalls.push(footfall)
   if key == @passage[@steps] { @steps += 1 }
@@ -186,11 +186,11 @@ pub fn Race.strike(edit self, key: Char, time: Duration, rest: Rest = 0s) {
 }
 
 // Notes that the player stopped the clock. That matters only between the gun and the last key.
-pub fn Race.pause(edit self, time: Duration) {
-  claim @was_paused == (old @was_paused or (time >= 0s and (old self).status() == :walking))
-  claim identical(self, Race { ..old self, was_paused: @was_paused })
+pub fn Race.note_stop(edit self, time: Duration) {
+  claim @was_stopped == (old @was_stopped or (time >= 0s and (old self).status() == :walking))
+  claim identical(self, Race { ..old self, was_stopped: @was_stopped })
 
-  if time >= 0s and @status() == :walking { @was_paused = true }
+  if time >= 0s and @status() == :walking { @was_stopped = true }
 }
 
 // The race that the same keys would have made in this league, against the same rivals.
@@ -205,18 +205,18 @@ pub fn Race.rejudged(self, league: League) -> Race {
   for index, footfall in @footfalls {
     invariant again.footfalls.size == index or again.status() != :walking
 
-    again.strike(footfall.key, footfall.time, footfall.stride.rest)
+    again.strike(footfall.key, footfall.time, footfall.stride.stopped)
   }
 
   again
 }
 
-// Whether `part` has the keys that `whole` begins with, at the same times and after the same rests.
+// Whether `part` has the keys that `whole` begins with, at the same times and after the same stops.
 spec fn has_first_keys(part: [Footfall], whole: [Footfall]) -> Bool {
   part.size <= whole.size and every i, footfall in part {
     footfall.key == whole[i].key
       and footfall.time == whole[i].time
-      and footfall.stride.rest == whole[i].stride.rest
+      and footfall.stride.stopped == whole[i].stride.stopped
   }
 }
 
@@ -228,7 +228,7 @@ pub proof fn the_wait_changes_no_burst(prompt: Race, late: Race) {
   require late.league == prompt.league
   require every i in 1..keys {
     gap_before(late.footfalls, i) == gap_before(prompt.footfalls, i)
-      and late.footfalls[i].stride.rest == prompt.footfalls[i].stride.rest
+      and late.footfalls[i].stride.stopped == prompt.footfalls[i].stride.stopped
   }
 
   claim every i in 0..keys {
@@ -244,7 +244,7 @@ pub proof fn easier_leagues_allow_more(strict: Race, easy: Race) {
   require easy.league == :club or strict.league == :olympic or easy.league == strict.league
   require every i in 1..keys {
     gap_before(easy.footfalls, i) == gap_before(strict.footfalls, i)
-      and easy.footfalls[i].stride.rest == strict.footfalls[i].stride.rest
+      and easy.footfalls[i].stride.stopped == strict.footfalls[i].stride.stopped
       and gap_before(easy.footfalls, i) >= 0s
   }
 
@@ -254,7 +254,7 @@ pub proof fn easier_leagues_allow_more(strict: Race, easy: Race) {
 }
 
 // A walker whose keys are from one to two beats apart never runs, and is never warned. They may
-// start as late as they like, and pause for any time, twice in every nine gaps. It doesn't matter
+// start as late as they like, and have two slow gaps of any length in every nine. It doesn't matter
 // how soon after a key they stop the clock.
 pub proof fn steady_races_are_clean(race: Race, beat: Duration) {
   require beat >= 0s
@@ -267,11 +267,12 @@ pub proof fn steady_races_are_clean(race: Race, beat: Duration) {
   claim race.warnings.is_empty() and race.status() != :disqualified
 }
 
-// The same from the keys' times alone, for a walker who starts when they like and pauses twice.
-pub proof fn two_pauses_are_legal(race: Race, beat: Duration, a: Int, b: Int) {
+// The same from the keys' times alone, for a walker who starts when they like and has two slow
+// gaps.
+pub proof fn two_slow_gaps_are_legal(race: Race, beat: Duration, a: Int, b: Int) {
   require beat >= 0s
   require every i in 1..race.footfalls.size {
-    race.footfalls[i].time - race.footfalls[i - 1].time + race.footfalls[i].stride.rest >= beat
+    race.footfalls[i].time - race.footfalls[i - 1].time + race.footfalls[i].stride.stopped >= beat
       and (i == a or i == b or race.footfalls[i].time - race.footfalls[i - 1].time <= beat * 2)
   }
 
@@ -285,7 +286,7 @@ pub proof fn two_pauses_are_legal(race: Race, beat: Duration, a: Int, b: Int) {
     count_two(gaps_before(race.footfalls, i), beat * 2, a - first, b - first)
   }
 
-  // So no nine gaps hold more than two pauses, which makes the race a steady one.
+  // So no nine gaps hold more than two slow ones, which makes the race a steady one.
   steady_races_are_clean(race, beat)
 }
 

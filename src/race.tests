@@ -41,7 +41,7 @@ test "stopping to think in front of a judge is legal" {
   expect race.warnings.is_empty()
 }
 
-test "a late start and two pauses are legal, even as the rhythm is being set" {
+test "a late start and two slow gaps are legal, even as the rhythm is being set" {
   var race = lonely_lap(each(League.all))
   step(edit race, each(0s, 1h))
   walk_to(edit race, each(1..12))
@@ -52,7 +52,7 @@ test "a late start and two pauses are legal, even as the rhythm is being set" {
   expect race.footfalls.all(footfall => not footfall.stride.is_burst())
 }
 
-test "four slow keys are a pause, and five are a new rhythm" {
+test "five slow keys are a new rhythm, and four aren't" {
   var race = lonely_lap()
   (slow_keys, warnings) = each((4, 0), (5, 1))
   walk_to(edit race, 55)

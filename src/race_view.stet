@@ -22,7 +22,7 @@ pub fn show(edit heat: Heat, clock: Time) {
   var took_key = false
   ui.intercept_keys(event => {
     // Ctrl-Z is only noted here, and goes on to suspend the game.
-    if event is :key(:char('z'), :ctrl) { heat.note_pause(now) }
+    if event is :key(:char('z'), :ctrl) { heat.note_stop(now) }
     if event is :key(:tab, :plain) { heat.pause(now) }
 
     :key(:char(key), :plain) = event else return false

@@ -7,14 +7,14 @@ const top_speed = 300
 
 // Why a finish sets no record.
 pub table Bar | reason: Str {
-  paused      | "paused"
+  stopped     | "paused"
   inaccurate  | "over 1 key in 10 wrong"
   too_fast    | "over 300 words a minute"
 }
 
 fn Bar.applies(self, race: Race) -> Bool {
   match self {
-    :paused => race.was_paused
+    :stopped => race.was_stopped
     :inaccurate => (race.footfalls.size - race.steps) * 10 > race.footfalls.size
 
     // A race that took no time has no speed to show, and is faster than any that has.
@@ -29,7 +29,7 @@ pub fn bars(race: Race) -> List<Bar> { Bar.all.filter(bar => bar.applies(race)) 
 pub spec fn is_eligible(race: Race) -> Bool {
   race.steps == race.passage.size
     and race.warnings.size < 3
-    and not race.was_paused
+    and not race.was_stopped
     and (race.footfalls.size - race.steps) * 10 <= race.footfalls.size
     and units.words_per_minute(race.steps, race.last_time()) is some(shown)
     and shown <= 300

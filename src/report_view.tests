@@ -1,4 +1,4 @@
-import ./app { App, countdown, final_pause }
+import ./app { App, countdown, report_delay }
 import ./book { Book }
 import ./league { League }
 import ./passages
@@ -153,7 +153,7 @@ test "the report has room for every reason at once" {
   player.session = ui.Session.new((80, 24))
   player.wait(countdown)
   player.press(passages.all[0].text)
-  player.wait(final_pause)
+  player.wait(report_delay)
   expect player.screen()
     .contains("No record: paused, over 1 key in 10 wrong, over 300 words a minute")
 }
@@ -168,7 +168,7 @@ test "the arrows reach every word of a long report" {
   }
 
   found = tempting_words.temptations(race)
-  var player = watching(race, final_pause)
+  var player = watching(race, report_delay)
   expect found.size > 15  // More than the list has room for.
   for line in found {
     row = "{line.word.spelling(race.passage)} {line.keys} {line.worst.verdict()}"
@@ -184,7 +184,7 @@ test "a short window still lists the words" {
 }
 
 test "the report has the passage from 72 columns, and the results either way" {
-  var player = watching(Script {}.race(), final_pause)
+  var player = watching(Script {}.race(), report_delay)
   (columns, has_passage) = each((71, false), (72, true))
   player.session.resize((columns, 24))
   expect player.screen().contains("Keep one foot") == has_passage
@@ -193,7 +193,7 @@ test "the report has the passage from 72 columns, and the results either way" {
 
 test "a narrow window has room for a long word and its verdict" {
   race = typist.ragged_race(passages.all[4].text, 5, 4)
-  var player = watching(race, final_pause)
+  var player = watching(race, report_delay)
   player.session.resize((44, 12))
   first = tempting_words.temptations(race)[0]
   row = "Ornithologists {first.keys} {first.worst.verdict().first_bytes(10)}"
@@ -215,7 +215,7 @@ test "the report shows each of its words and verdicts in any window" (
   league: League,
 ) {
   race = typist.ragged_race(passages.all[Int(seed) % passages.all.size].text, pace, seed, league)
-  var player = watching(race, final_pause)
+  var player = watching(race, report_delay)
   player.session.resize(size)
   player.app.set_comparison(Book.new().compare(race))
   player.app.can_save = false  // With that, the report has all the remarks that it can.
@@ -236,6 +236,6 @@ test "the longest word of any passage fits in the report" {
   var race = Race.new("Go on then {word}", 5, :olympic)
   typist.burst_at(edit race, [11])
   typist.walk_to(edit race, race.passage.size)
-  var player = watching(race, final_pause)
+  var player = watching(race, report_delay)
   expect player.screen_words().contains("│ {word} 1 ")
 }

@@ -7,19 +7,19 @@ pub const window = 9
 // A rhythm takes this many gaps to establish. Until then, nothing counts as running.
 const warm_up = 5
 
-// How long the race clock stood still between two keys.
-pub type Rest = Duration where it >= 0s
+// How long the race clock was stopped between two keys, by Tab or Ctrl-Z.
+pub type StoppedTime = Duration where it >= 0s
 
 // One keystroke's timing: the gap since the one before by the race clock, the usual gap at that
 // moment, and the league whose limit it's held to.
-pub data Stride { gap: Duration, beat: Duration?, league: League, rest: Rest = 0s }
+pub data Stride { gap: Duration, beat: Duration?, league: League, stopped: StoppedTime = 0s }
 
-// Without the rest, a pause that came soon after one key would make the next look rushed.
+// Without the stopped time, a stop that came soon after one key would make the next look rushed.
 pub fn Stride.is_burst(self) -> Bool {
-  @beat is some(beat) and (@gap + @rest) * @league.limit < beat
+  @beat is some(beat) and (@gap + @stopped) * @league.limit < beat
 }
 
-// The median gap. A mean would let one pause make all the ordinary keys after it look like a
+// The median gap. A mean would let one slow gap make all the ordinary keys after it look like a
 // sprint. Of two middle gaps this takes the shorter, which favors the walker.
 fn beat_of(recent: [Duration]) -> Duration? {
   if recent.size < warm_up { return none }
@@ -27,12 +27,17 @@ fn beat_of(recent: [Duration]) -> Duration? {
 }
 
 // Measures a gap against the `recent` ones before it.
-pub fn measure(gap: Duration, recent: [Duration], league: League, rest: Rest = 0s) -> Stride {
-  claim result.gap == gap and result.league == league and result.rest == rest
-  claim result.is_burst() == outruns(gap + rest, recent, league)
+pub fn measure(
+  gap: Duration,
+  recent: [Duration],
+  league: League,
+  stopped: StoppedTime = 0s,
+) -> Stride {
+  claim result.gap == gap and result.league == league and result.stopped == stopped
+  claim result.is_burst() == outruns(gap + stopped, recent, league)
 
-  proof splits_at_median(recent.sorted(), (gap + rest) * league.limit)
-  Stride { gap, beat: beat_of(recent), league, rest }
+  proof splits_at_median(recent.sorted(), (gap + stopped) * league.limit)
+  Stride { gap, beat: beat_of(recent), league, stopped }
 }
 
 // The rule, with no median: most of the recent gaps were more than four, three or two times as long
@@ -47,8 +52,8 @@ pub spec fn outruns(gap: Duration, recent: [Duration], league: League) -> Bool {
   recent.size >= 5 and recent.count(earlier => earlier > limit) * 2 > recent.size
 }
 
-// A walker who keeps near their pace isn't running, even after two pauses of any length.
-pub proof fn pauses_are_forgiven(gap: Duration, recent: [Duration], league: League) {
+// A walker who keeps near their pace isn't running, even after two slow gaps of any length.
+pub proof fn slow_gaps_are_forgiven(gap: Duration, recent: [Duration], league: League) {
   require recent.count(earlier => earlier > gap * 2) <= 2
   require gap >= 0s or league == :olympic
   claim not measure(gap, recent, league).is_burst()

@@ -24,7 +24,7 @@ test "a steady rhythm is legal at any speed" (gap: u16, league: League) {
   expect not is_burst_after([Int(gap); 9], gap, league)
 }
 
-test "a long pause doesn't make the old pace look like running" {
+test "one slow gap doesn't make the old pace look like running" {
   expect not is_burst_after([200, 200, 200, 200, 200, 200, 200, 200, 60_000], 200)
 }
 

@@ -84,7 +84,7 @@ fn bar_eighths(stride: Stride) -> Int {
   beat = stride.beat else return 8
   if stride.gap <= 0s { return 8 }
 
-  // After a pause, a legal key's gap may be shorter than the league's limit.
+  // After a stop, a legal key's gap may be shorter than the league's limit.
   eighths = (beat * 8 / stride.gap).clamp(1, 8 * stride.league.limit)
   if eighths <= 8 { eighths } else { 8 + (eighths - 8) / (stride.league.limit - 1) }
 }

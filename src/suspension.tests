@@ -100,7 +100,7 @@ test "time in the shell is no part of the rhythm, and excuses no later key" {
 }
 
 // Each way to stop the clock between two keys.
-table Pause     | keys: Str {
+table Stop      | keys: Str {
   not_at_all    | ""
   tab           | "\t"
   shell         | "\x1a"
@@ -109,9 +109,9 @@ table Pause     | keys: Str {
   shell_twice   | "\x1a\x1a"
 }
 
-// The player waits `wait_ms` before each key of the pause, and stays in the shell for a second
-// and `away` units of 20 ms. If that's all over in less than a beat, they wait for the beat.
-type SteadyKey { pause: Pause, wait_ms: u8, away: u8 }
+// The player waits `wait_ms` before each key of the stop, and stays in the shell for a second
+// and `in_shell` units of 20 ms. If that's all over in less than a beat, they wait for the beat.
+type SteadyKey { stop: Stop, wait_ms: u8, in_shell: u8 }
 
 test "each key is judged by the real time since the last, however the clock was stopped" (
   keys: [SteadyKey; 12],
@@ -123,11 +123,11 @@ test "each key is judged by the real time since the last, however the clock was 
   for index, key in keys {
     last_key = plan.now
     var is_paused = false
-    for byte in key.pause.keys.bytes {
+    for byte in key.stop.keys.bytes {
       wait = 1ms * (1 + Int(key.wait_ms))
       plan.press(wait, [byte])
       if not is_paused { race_time += wait }
-      if byte == '\t' { is_paused = true } else { plan.fg(1s + 20ms * Int(key.away)) }
+      if byte == '\t' { is_paused = true } else { plan.fg(1s + 20ms * Int(key.in_shell)) }
     }
 
     wait = max(last_key + beat - plan.now, 1ms)
@@ -140,8 +140,8 @@ test "each key is judged by the real time since the last, however the clock was 
   _ = plan.run(edit game, 100us * Int(pass_ms))
   race = heat_of(game).race
   expect race.footfalls.all(footfall => not footfall.stride.is_burst())
-  expect race.footfalls.map(it => (it.time, it.stride.gap + it.stride.rest)) == expected
-  expect race.was_paused == keys.any(key => key.pause != :not_at_all)
+  expect race.footfalls.map(it => (it.time, it.stride.gap + it.stride.stopped)) == expected
+  expect race.was_stopped == keys.any(key => key.stop != :not_at_all)
 }
 
 test "Ctrl-Z late in the countdown stops the game there, however late the shell appears" {
@@ -219,7 +219,7 @@ test "from Ctrl-Z until fg no time counts and nobody moves, whatever is typed an
   heat = heat_of(game)
   expect heat.race.footfalls.map(footfall => footfall.time) == times
   expect heat.race.steps == times.size and heat.paused_at is none
-  expect heat.race.was_paused == has_stood_still
+  expect heat.race.was_stopped == has_stood_still
 }
 
 fn steps_to_go(heat: Heat) -> Int { heat.race.passage.size - heat.race.steps }
@@ -332,10 +332,10 @@ test "with no shell, Ctrl-Z in the countdown delays the gun by a second, and cos
 }
 
 // Ctrl-Z, after a Tab or not, and then any input, each after so many milliseconds.
-type Stop { follows_tab: Bool, strays: [(AnyInput, u8); 3] }
+type Suspension { follows_tab: Bool, strays: [(AnyInput, u8); 3] }
 
 test "with no shell, nothing that's typed in the second after Ctrl-Z does anything" (
-  stops: [Stop; 3],
+  stops: [Suspension; 3],
   slowness: Slowness,
   pass_ms: u8,
 ) {
@@ -367,7 +367,7 @@ test "a typist who keeps the beat through any Ctrl-Z never runs, with a shell or
   (beat, lead_in) = (20ms + 2ms * Int(beat_units), 6)
   var plan = Plan { back_by: if has_shell { :fg } else { :timeout } }
   var back_at = 0s
-  var away = 0s
+  var suspended = 0s
   var expected = List<Duration>()
   for index, offset in List<u8?>.filled(lead_in, none) + offsets {
     // A key that comes just as the game is back may count or not, so none does. The beat's keys
@@ -377,13 +377,13 @@ test "a typist who keeps the beat through any Ctrl-Z never runs, with a shell or
       plan.press(gap, ctrl_z)
       if plan.now > back_at {
         back_at = plan.now + 1s
-        away += 1s
+        suspended += 1s
         plan.fg_times.push(back_at)
       }
     }
 
     plan.press(beat * (index + 1) - plan.now, "#")
-    if plan.now > back_at { expected.push(plan.now - away) }
+    if plan.now > back_at { expected.push(plan.now - suspended) }
   }
 
   plan.wait(1s)

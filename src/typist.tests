@@ -72,7 +72,7 @@ pub fn three_quick_keys(league: League) -> Script {
   Script { league, odd_gaps: [(20, 60ms), (60, 80ms), (105, 80ms)] }
 }
 
-// Types to the end at about the rivals' pace, with rushes, pauses and wrong keys.
+// Types to the end at about the rivals' pace, with rushes, slow gaps and wrong keys.
 pub fn ragged_race(passage: Str, pace: Pace, seed: u16, league: League = :olympic) -> Race {
   var race = Race.new(passage, pace, league), rng = random.new(seed)
   (rush_chance, beat) = (0.02 * F64(1 + rng.below(10)), 12s / pace * 9 / 10)
@@ -85,9 +85,9 @@ pub fn ragged_race(passage: Str, pace: Pace, seed: u16, league: League = :olympi
       rng.between(80, 140)
     }
 
-    pause = if rng.chance(0.01) { beat * 5 } else { 0s }
+    delay = if rng.chance(0.01) { beat * 5 } else { 0s }
     key = if rng.chance(0.1) { Char('#') } else { race.passage[race.steps] }
-    race.strike(key, race.last_time() + beat * percent / 100 + pause)
+    race.strike(key, race.last_time() + beat * percent / 100 + delay)
   }
 
   race

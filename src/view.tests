@@ -1,4 +1,4 @@
-import ./app { Heat, final_pause }
+import ./app { Heat, report_delay }
 import ./league { League }
 import ./passages
 import ./player { Player, at_the_gun, watching }
@@ -41,7 +41,7 @@ test "no key changes the result on the way to the report" (
   var player = watching(race, 0s)
   for key in keys {
     player.press(key.bytes)
-    player.wait(final_pause / 3)
+    player.wait(report_delay / 3)
     expect player.app.heat?.race == race and not player.session.has_quit()
   }
 }
