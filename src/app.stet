@@ -1,37 +1,20 @@
-// The way from the lobby through a race to its report, and back. There's no clock here: `now` is
-// always how long the program has been running, leaving out its time in the shell.
+// The way from the lobby through a race to its report, and back.
 import ./book { Book }
 import ./book_file { Choice }
+import ./clocks { Now, Stopwatch }
+import ./heat { Heat }
 import ./league { League }
 import ./passages
 import ./race { Race }
 import ./record { Comparison }
-import ./rhythm { StoppedTime }
 import ./rivals { Pace, fastest_pace, slowest_pace }
 import ./units
 
 pub const countdown = 3s
 
-// How long the end of a race stays on the screen, before the report.
-pub const report_delay = 1500ms
-
 // The next field's pace, as a percentage of the player's last speed. It leaves only the best rival
 // faster than they were, and not by much.
 const rematch_percent = 95
-
-// `away` is all the time that Ctrl-Z has kept off the program's clock so far.
-pub data Time { now: Duration, away: Duration = 0s }
-
-pub data Heat {
-  race: Race,
-  gun: Duration,                // the start, by the program's clock. Each pause moves it on.
-  paused_at: Duration? = none,  // when Tab stopped the race, if it's still stopped
-  away: Duration = 0s,          // as it stood at the last key
-  selected_word: Size = 0,      // a row of the report
-  shows_photo: Bool = false,
-  is_result_taken: Bool = false,
-  comparison: Comparison? = none,  // with the record as it stood when the race ended
-}
 
 pub data App {
   league: League = :club,
@@ -57,9 +40,9 @@ pub fn App.change_passage(edit self, change: Int) {
   @passage = (@passage + change).floor_mod(passages.all.size)
 }
 
-pub fn App.start(edit self, time: Time) {
+pub fn App.start(edit self, now: Now) {
   race = Race.new(passages.all[@passage].text, @pace, @league)
-  @heat = Heat { race, gun: time.now + countdown, away: time.away }
+  @heat = Heat { race, clock: Stopwatch { zero: now.game + countdown }, last_key: now }
 }
 
 // Goes back to the lobby. Rivals give cover only if they're near, so after a race that ran to its
@@ -93,93 +76,4 @@ pub fn App.take_result(edit self) -> Race? {
 
 pub fn App.set_comparison(edit self, comparison: Comparison?) {
   if edit @heat is some(heat) { heat.comparison = comparison }
-}
-
-// Any character ends a pause, and is struck where the clock stopped.
-pub fn Heat.strike(edit self, key: Char, time: Time) {
-  spec now = time.now
-
-  claim @paused_at is none and @gun == old @gun + (now - (old @paused_at else now))
-  claim @race.passage == (old @race).passage
-    and @race.field == (old @race).field
-    and @race.league == (old @race).league
-    and @race.was_stopped == (old @race).was_stopped
-
-  // Each key is one footfall, timed from the gun.
-  claim if now < @gun or (old @race).status() != :walking {
-    identical(self, Heat { ..old self, gun: @gun, paused_at: none, away: time.away })
-  } else {
-    @race.footfalls.last() is some(last)
-      and @race.footfalls == (old @race).footfalls + [last]
-      and last.key == key
-      and last.time == now - @gun
-      and last.stride.stopped == now - (old @paused_at else now) + (time.away - old @away)
-  }
-
-  // However the clock was stopped, a key is judged by all the time since the one before. This asks
-  // only that the clocks start at zero, never go back and stay within what a Duration can hold.
-  claim if (old @race).status() == :walking
-      and 0s <= old @gun
-      and old @gun + (old @race).last_time() <= (old @paused_at else now) <= now
-      and 0s <= old @away <= time.away
-      and now + time.away < forever {
-    @last_key_in_real_time() == now + time.away
-      and @race.footfalls.last() is some(last)
-      and last.stride.gap + last.stride.stopped
-        == now + time.away - (old self).last_key_in_real_time()
-  }
-
-  // A pause takes no time, however long it was: the clock goes on from where it stopped.
-  claim if old @paused_at is some(stop)
-      and 0s <= old @gun <= stop
-      and (old @race).status() == :walking {
-    @race.footfalls.size == (old @race).footfalls.size + 1
-      and @race.last_time() == (old self).time(stop)
-      and every later: Duration {
-        if later >= now and @race.status() == :walking {
-          @time(later) == @race.last_time() + (later - now)
-        }
-      }
-  }
-
-  paused: StoppedTime = time.now - (@paused_at.take() else time.now)
-  away: StoppedTime = time.away - replace(edit @away, time.away)
-  @gun += paused
-  @race.strike(key, time.now - @gun, stopped: paused + away)
-}
-
-// By a clock that starts with the program, and never stops.
-spec fn Heat.last_key_in_real_time(self) -> Duration { @gun + @race.last_time() + @away }
-
-// Whether it's between the gun and the end of the race, and not paused.
-pub fn Heat.is_running(self, now: Duration) -> Bool {
-  now >= @gun and @race.status() == :walking and @paused_at is none
-}
-
-// Stops the clock, and so the rivals, until the next character.
-pub fn Heat.pause(edit self, now: Duration) {
-  claim if now >= @gun and (old @race).status() == :walking and old @paused_at is none {
-    @race.was_stopped
-      and @race.footfalls == (old @race).footfalls
-      and @race.status() == :walking
-      and identical(self, Heat { ..old self, race: @race, paused_at: now })
-      and every later: Duration { @time(later) == (old self).time(now) }
-  } else {
-    identical(self, old self)
-  }
-
-  if not @is_running(now) { return }
-  @paused_at = now
-  @note_stop(now)
-}
-
-pub fn Heat.note_stop(edit self, now: Duration) { @race.note_stop(now - @gun) }
-
-// The race clock. It's negative during the countdown, and stops in a pause and at the end.
-pub fn Heat.time(self, now: Duration) -> Duration {
-  if @race.status() == :walking { (@paused_at else now) - @gun } else { @race.last_time() }
-}
-
-pub fn Heat.is_report_due(self, now: Duration) -> Bool {
-  @race.status() != :walking and now >= @gun + @race.last_time() + report_delay
 }

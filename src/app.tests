@@ -1,7 +1,8 @@
+import ./player { heat_with_gun }
 import ./typist { burst_at, lonely_lap, step, walk_to }
 
 fn lobby_after(race: Race) -> App {
-  var app = App { pace: 40, heat: Heat { race, gun: 0s } }
+  var app = App { pace: 40, heat: heat_with_gun(race, 0s) }
   app.leave_heat()
   app
 }

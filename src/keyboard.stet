@@ -6,7 +6,7 @@ import sockets
 import tasks
 import extra/term_ui as ui
 import extra/tui
-import ./app { Time }
+import ./clocks { Now, Stopwatch }
 import ./painter
 
 // As much as `ui.run` asks for at a time.
@@ -18,26 +18,28 @@ const read_size = 4096
 const nudge = "\x1b[I"
 
 // The keys that one read of the terminal gave, and when by the game's clock.
-data Arrival { input: ScreenIo.read, time: Time }
+data Arrival { input: ScreenIo.read, at: Now }
 
 locked port Input = Inbox { add, add_and_stop, is_stopped, come_back, is_back, resume, next, now }
 
 type Inbox {
   changes: tasks.Notify,
-  origin: MonotonicTime,  // when the game's clock began
-  away: Duration = 0s,  // how long Ctrl-Z has stopped it, as of the last time that it went on
-  stopped_at: Duration? = none,  // when Ctrl-Z arrived, until the clock goes on
+  origin: MonotonicTime,  // when real time began
+  game_clock: Stopwatch = Stopwatch { zero: 0s },
   has_come_back: Bool = false,  // the game is ready to go on, once old input has been dropped
   waiting: Deque<Arrival> = Deque(),
-  handling: Time? = none,  // the time of the input that the game took, until it asks for more
+  handling: Now? = none,  // the time of the input that the game took, until it asks for more
 }
 
-fn Inbox.clock(self) -> Time {
-  Time { now: @stopped_at else (Clock.monotonic() - @origin - @away), away: @away }
+fn Inbox.real_time(self) -> Duration { Clock.monotonic() - @origin }
+
+fn Inbox.clock(self) -> Now {
+  real = @real_time()
+  Now { real, game: @game_clock.read(real) }
 }
 
 fn Inbox.add(edit self, take input: ScreenIo.read) {
-  @waiting.push_back(Arrival { input, time: @clock() })
+  @waiting.push_back(Arrival { input, at: @clock() })
   @changes.wake_all()
 }
 
@@ -46,20 +48,20 @@ fn Inbox.next(edit self) -> ScreenIo.read? {
   if @waiting.is_empty() { @come_back() }
 
   arrival = @waiting.pop_front()
-  @handling = arrival?.time
+  @handling = arrival?.at
   arrival?.input
 }
 
 // The game's time never gets past input that it hasn't finished with.
-fn Inbox.now(self) -> Time { @handling else @waiting.first()?.time else @clock() }
+fn Inbox.now(self) -> Now { @handling else @waiting.first()?.at else @clock() }
 
 // The clock stops at the very time that these keys are given.
 fn Inbox.add_and_stop(edit self, take keys: List<u8>) {
-  @stopped_at = @clock().now
+  @game_clock.stop(@real_time())
   @add(:bytes(keys))
 }
 
-fn Inbox.is_stopped(self) -> Bool { @stopped_at is not none }
+fn Inbox.is_stopped(self) -> Bool { @game_clock.is_stopped() }
 
 fn Inbox.come_back(edit self) {
   if not @is_stopped() or @has_come_back { return }
@@ -71,7 +73,7 @@ fn Inbox.is_back(self) -> Bool { @has_come_back }
 
 fn Inbox.resume(edit self) {
   @has_come_back = false
-  if @stopped_at.take() is some(stop) { @away = Clock.monotonic() - @origin - stop }
+  @game_clock.restart(@real_time())
 }
 
 type TimedScreen { changes: tasks.Notify }
@@ -95,7 +97,7 @@ TimedScreen is ScreenIo {
 // key arrived, however long ago.
 pub fn run<S: Copy + Owned>(
   edit state: S,
-  view: concurrent fn(edit S, Time, edit ui.ViewProvider),
+  view: concurrent fn(edit S, Now, edit ui.ViewProvider),
 ) -> ui.Ending {
   changes = tasks.Notify.new()
   (_, (last_state, ending), _) = with Input = Inbox { changes, origin: Clock.monotonic() } {
@@ -119,7 +121,7 @@ pub fn run<S: Copy + Owned>(
 
 fn play<S: Copy + Owned>(
   take state: S,
-  view: concurrent fn(edit S, Time, edit ui.ViewProvider),
+  view: concurrent fn(edit S, Now, edit ui.ViewProvider),
 ) -> (S, ui.Ending) {
   ending = painter.run(edit state, (edit draft, edit provider) => {
     view(edit draft, Input.now(), edit provider)

@@ -1,10 +1,11 @@
 import /test/screen_text { squeeze }
-import ./app { App, Heat }
+import ./app { App }
 import ./book { Book }
 import ./fake_terminal { Slowness, last_screen, shrink_window }
+import ./heat { Heat, report_delay }
 import ./main
 import ./plan { AnyInput, Plan, heat_of, plan_to_gun, short_heat, short_passage, warm_up }
-import ./player { final_screen }
+import ./player { final_screen, heat_with_gun, never_suspended }
 import ./race { Race }
 import ./rhythm { StoppedTime }
 import ./view
@@ -35,7 +36,7 @@ test "a steady typist walks cleanly in a very large window" {
   plan.press_each(15ms, warm_up[1..])
   plan.wait(2m)
 
-  var app = App { pace: 5, heat: Heat { race: Race.new(warm_up, 5, :olympic), gun: 0s } }
+  var app = App { pace: 5, heat: heat_with_gun(Race.new(warm_up, 5, :olympic), 0s) }
   _ = plan.run(edit app, 6ms)
   screen = last_screen().text()
   expect screen.contains("YOU WON in 0:02.54") and screen.contains(" 0 rushed keys")
@@ -124,7 +125,7 @@ test "Enter leaves the report, even if the screen hasn't got to it yet" {
   shrink_window()
   var plan = plan_to_gun()
   plan.press_each(1ms, warm_up)
-  plan.press(each(app.report_delay, 2s), "\r")
+  plan.press(each(report_delay, 2s), "\r")
   plan.press(1ms, "q")
 
   var game = App { pace: 5 }
@@ -138,12 +139,12 @@ type TimedInput { input: AnyInput, gap: u8?, held_up: u8? }
 // The game with no terminal to wait for, which is given each key whole, at its time.
 fn play_plainly(edit app: App, keys: [(Duration, Text)]) -> ui.Ending {
   var session = ui.Session.new((80, 24))
-  for (now, key) in keys {
+  for (elapsed, key) in keys {
     // The screen for that moment is drawn first.
     for bytes in ["", key] {
       session.send_keys(bytes)
       _ = session.render((edit provider) => with ui.View = edit provider {
-        view.show(edit app, Time { now })
+        view.show(edit app, never_suspended(elapsed))
       })
     }
 
@@ -174,7 +175,7 @@ test "keys do the same, however slow the terminal is and however far behind the 
   }
 
   for timed in inputs {
-    gap = timed.gap.map(units => 60ms + 10ms * Int(units)) else app.report_delay
+    gap = timed.gap.map(units => 60ms + 10ms * Int(units)) else report_delay
     bytes = timed.input.bytes.bytes
     if timed.held_up is some(delay) and bytes.size > 1 and timed.input != :rest_of_race {
       plan.press(gap, bytes[..1])

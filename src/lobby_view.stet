@@ -1,6 +1,7 @@
 // The lobby, where the player chooses the next race.
 import extra/term_ui as ui
-import ./app { App, Time }
+import ./app { App }
+import ./clocks { Now }
 import ./layout
 import ./passages
 import ./race { Race }
@@ -11,9 +12,9 @@ import ./wording
 
 const pace_step = 5
 
-pub fn show(edit app: App, time: Time) {
+pub fn show(edit app: App, now: Now) {
   ui.label("T Y P E   W I T H O U T   R U N N I N G", style: styles.strong, align: :center)
-  ui.column(padding: layout.margin, () => exhibition(time.now))
+  ui.column(padding: layout.margin, () => exhibition(now))
   ui.column(padding: (2, 0), () => {
     ui.text(
       "You're the @, and each right key is a step. A key more than {app.league.limit_in_words} "
@@ -35,7 +36,7 @@ pub fn show(edit app: App, time: Time) {
   if ui.is_pressed(:down) { app.change_passage(1) }
   if ui.is_pressed(:left) { app.change_pace(-pace_step) }
   if ui.is_pressed(:right) { app.change_pace(pace_step) }
-  if ui.is_pressed(:enter, help: "start") { app.start(time) }
+  if ui.is_pressed(:enter, help: "start") { app.start(now) }
   if ui.is_pressed(:char('r'), help: "record book") { app.shows_book = true }
   if ui.is_pressed(:char('q'), help: "quit") { ui.quit() }
 }
@@ -46,10 +47,10 @@ fn record_text(record: Record?) -> Text {
 }
 
 // A race that walks itself, over and over, to show how the light and the shadows move.
-fn exhibition(now: Duration) {
+fn exhibition(now: Now) {
   beat = 200ms
   _ = ui.every("exhibition", beat)
   race = Race.new(passages.all[0].text, 60, :olympic)
-  steps = (now / beat).floor_mod(race.passage.size)
+  steps = (now.game / beat).floor_mod(race.passage.size)
   track_view.show(race, steps, beat * steps)
 }

@@ -6,7 +6,8 @@ import io
 import screen_io { ScreenIo }
 import terminal
 import extra/term_ui as ui
-import ./app { App, Time }
+import ./app { App }
+import ./clocks { Now }
 import ./keyboard
 import ./league { League }
 import ./rivals { Pace }
@@ -31,16 +32,16 @@ const first_pace = 45
 pub const time_to_stop = 5s
 
 // One pass of the view, which runs after every key or timer, and the save that it may call for.
-pub fn run_pass(edit app: App, time: Time, place: Place?) {
-  view.show(edit app, time)
+pub fn run_pass(edit app: App, now: Now, place: Place?) {
+  view.show(edit app, now)
   saving.save_result(edit app, place)
 }
 
 // Takes over the terminal, runs the view until it ends, and then puts the terminal back.
 pub fn run_on_screen(edit app: App, place: Place?) -> ui.Ending {
   (ending, received) = terminal.full_screen(time_to_stop, screen => with ScreenIo = screen.io() {
-    keyboard.run(edit app, (edit draft, time, edit provider) => with ui.View = edit provider {
-      run_pass(edit draft, time, place)
+    keyboard.run(edit app, (edit draft, now, edit provider) => with ui.View = edit provider {
+      run_pass(edit draft, now, place)
     })
   })
 

@@ -4,12 +4,15 @@ import sim
 import tasks
 import terminal
 import extra/term_ui as ui
-import ./app { App, Heat, Time }
+import ./app { App }
+import ./clocks { Now }
 import ./fake_shell { Line, LineMode, Shell, TypedLine }
 import ./fake_terminal { shrink_window }
+import ./heat { Heat }
 import ./keyboard
 import ./main
 import ./passages
+import ./player { heat_with_gun }
 import ./race { Race }
 import ./saving { Place }
 import ./typist
@@ -92,7 +95,7 @@ pub fn Plan.fg(edit self, gap: Duration) {
 pub fn Plan.run_view<S: Copy + Owned>(
   self,
   edit state: S,
-  view: concurrent fn(edit S, Time, edit ui.ViewProvider),
+  view: concurrent fn(edit S, Now, edit ui.ViewProvider),
 ) -> ui.Ending {
   run_as_written()
   sim.set_max_delay(0ms)
@@ -112,9 +115,9 @@ pub fn Plan.run_view<S: Copy + Owned>(
 // Runs the game, with a book. Each pass of the view takes `pass_time`, as it does in a large
 // window. The simulator can't hold up just one core, so test/large_window.stet tries a real one.
 pub fn Plan.run(self, edit app: App, pass_time: Duration = 0s) -> ui.Ending {
-  @run_view(edit app, (edit draft, time, edit provider) => with ui.View = edit provider {
+  @run_view(edit app, (edit draft, now, edit provider) => with ui.View = edit provider {
     _ = tasks.sleep(pass_time)
-    main.run_pass(edit draft, time, Place { file: "book", folder: none })
+    main.run_pass(edit draft, now, Place { file: "book", folder: none })
   })
 }
 
@@ -128,6 +131,6 @@ pub fn Plan.play(self) -> App {
 
 fn short_race() -> Race { Race.new(short_passage, 45, :olympic) }
 
-pub fn short_heat(gun: Duration) -> App { App { pace: 45, heat: Heat { race: short_race(), gun } } }
+pub fn short_heat(gun: Duration) -> App { App { pace: 45, heat: heat_with_gun(short_race(), gun) } }
 
 pub fn heat_of(app: App) -> Heat { app.heat else panic("the race was given up") }

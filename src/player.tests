@@ -2,7 +2,9 @@
 import extra/term_ui as ui
 import extra/tui { Frame }
 import /test/screen_text { squeeze }
-import ./app { App, Heat, Time, countdown, report_delay }
+import ./app { App, countdown }
+import ./clocks { Now, Stopwatch }
+import ./heat { Heat, report_delay }
 import ./league { League }
 import ./passages
 import ./race { Race }
@@ -22,17 +24,24 @@ pub fn at_the_gun(pace: Int, league: League = :olympic) -> Player {
   player
 }
 
+// `gun` is by the game clock.
+pub fn heat_with_gun(race: Race, gun: Duration) -> Heat {
+  Heat { race, clock: Stopwatch { zero: gun }, last_key: never_suspended(0s) }
+}
+
+pub fn never_suspended(elapsed: Duration) -> Now { Now { real: elapsed, game: elapsed } }
+
 // A race that ended this long ago.
 pub fn watching(race: Race, since: Duration) -> Player {
   var player = in_lobby(race.field.pace, race.league)
-  player.app.heat = Heat { race, gun: -race.last_time() - since }
+  player.app.heat = heat_with_gun(race, -race.last_time() - since)
   _ = player.frame()
   player
 }
 
 pub fn Player.frame(edit self) -> Frame {
   @session.render((edit provider) => with ui.View = edit provider {
-    view.show(edit @app, Time { now: ui.elapsed() })
+    view.show(edit @app, never_suspended(ui.elapsed()))
   })
 }
 

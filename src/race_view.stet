@@ -1,6 +1,7 @@
 // The screen during a race.
 import extra/term_ui as ui
-import ./app { Heat, Time }
+import ./clocks { Now }
+import ./heat { Heat }
 import ./layout
 import ./passage_view
 import ./placing
@@ -14,19 +15,18 @@ import ./wording
 // How often the rivals and the clock are redrawn.
 const frame_time = 50ms
 
-pub fn show(edit heat: Heat, clock: Time) {
-  now = clock.now
+pub fn show(edit heat: Heat, now: Now) {
   _ = ui.every("frame", frame_time)
 
   // A paste isn't a key, so it takes no steps.
   var took_key = false
   ui.intercept_keys(event => {
     // Ctrl-Z is only noted here, and goes on to suspend the game.
-    if event is :key(:char('z'), :ctrl) { heat.note_stop(now) }
+    if event is :key(:char('z'), :ctrl) { heat.note_suspension(now) }
     if event is :key(:tab, :plain) { heat.pause(now) }
 
     :key(:char(key), :plain) = event else return false
-    heat.strike(key, clock)
+    heat.strike(key, now)
     took_key = true
     true
   })
@@ -43,7 +43,7 @@ pub fn show(edit heat: Heat, clock: Time) {
     })
 
     track_view.show(race, race.steps, time)
-    stride_view.show(race, time, heat.paused_at is not none)
+    stride_view.show(race, time, heat.is_paused())
     passage_view.prompt(race)
   })
 }

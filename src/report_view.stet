@@ -1,7 +1,7 @@
 // The finish report.
 import extra/term_ui as ui
 import extra/tui { Run }
-import ./app { Heat }
+import ./heat { Heat }
 import ./layout
 import ./passage_view
 import ./placing { Standing }

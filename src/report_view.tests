@@ -1,5 +1,6 @@
-import ./app { App, countdown, report_delay }
+import ./app { App, countdown }
 import ./book { Book }
+import ./heat { report_delay }
 import ./league { League }
 import ./passages
 import ./player { Player, at_the_gun, report_words, watching }

@@ -2,14 +2,15 @@
 import sim
 import extra/term_ui as ui
 import /test/screen_text { squeeze }
-import ./app { App, Heat }
+import ./app { App }
 import ./fake_shell { ctrl_d }
 import ./fake_terminal { SlowTerminal, Slowness, shrink_window, slow_terminal }
+import ./heat { Heat }
 import ./main
 import ./plan {
   AnyInput, Plan, ctrl_c, ctrl_z, heat_of, plan_to_gun, short_heat, short_passage, warm_up,
 }
-import ./player { final_screen }
+import ./player { final_screen, never_suspended }
 
 with main
 
@@ -218,7 +219,7 @@ test "from Ctrl-Z until fg no time counts and nobody moves, whatever is typed an
   _ = with Stdout = slowness.terminal() { plan.run(edit game, 1ms * Int(pass_ms)) }
   heat = heat_of(game)
   expect heat.race.footfalls.map(footfall => footfall.time) == times
-  expect heat.race.steps == times.size and heat.paused_at is none
+  expect heat.race.steps == times.size and not heat.is_paused()
   expect heat.race.was_stopped == has_stood_still
 }
 
@@ -280,7 +281,7 @@ test "with no shell, Esc doesn't give up while Ctrl-Z has the clock stopped" {
   plan.wait(1500ms)
 
   heat = heat_of(plan.play())
-  expect heat.is_running(plan.now) and steps_to_go(heat) == 114
+  expect heat.is_running(never_suspended(plan.now)) and steps_to_go(heat) == 114
 }
 
 test "with no shell, a letter doesn't end Tab's pause while Ctrl-Z has the clock stopped" {
@@ -292,7 +293,9 @@ test "with no shell, a letter doesn't end Tab's pause while Ctrl-Z has the clock
   plan.wait(1500ms)
 
   heat = heat_of(plan.play())
-  expect heat.paused_at is not none and heat.time(plan.now) == 10100ms and steps_to_go(heat) == 114
+  expect heat.is_paused()
+    and heat.time(never_suspended(plan.now)) == 10100ms
+    and steps_to_go(heat) == 114
 }
 
 test "with no shell, Ctrl-D doesn't quit while Ctrl-Z has the clock stopped" {
@@ -354,7 +357,7 @@ test "with no shell, nothing that's typed in the second after Ctrl-Z does anythi
   heat = heat_of(game)
   expect ending == :interrupted
   expect heat.race.footfalls.map(footfall => footfall.key) == short_passage[..3].char_list()
-  expect (heat.paused_at is not none) == stops[2].follows_tab
+  expect heat.is_paused() == stops[2].follows_tab
 }
 
 // `offsets` says how far into each beat Ctrl-Z is pressed, if it is, in 256ths.

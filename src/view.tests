@@ -1,7 +1,7 @@
-import ./app { Heat, report_delay }
+import ./heat { Heat, report_delay }
 import ./league { League }
 import ./passages
-import ./player { Player, at_the_gun, watching }
+import ./player { Player, at_the_gun, heat_with_gun, watching }
 import ./rivals { Pace }
 import ./typist
 
@@ -49,9 +49,9 @@ test "no key changes the result on the way to the report" (
 test "every screen can be drawn at any size" (columns: u8, rows: u8) {
   var race = typist.lonely_lap()
   typist.burst_at(edit race, [20, 60])
-  racing = Heat { race, gun: -race.last_time() }
+  racing = heat_with_gun(race, -race.last_time())
   typist.burst_at(edit race, [100])
-  ended = Heat { race, gun: -1m }
+  ended = heat_with_gun(race, -1m)
   heats: List<Heat?> = [none, racing, ended, Heat { ..ended, shows_photo: true }]
   for heat in heats {
     session = ui.Session.new((Int(columns), Int(rows)))
