@@ -7,15 +7,11 @@ import tasks
 import extra/term_ui as ui
 import extra/tui
 import ./clocks { Now, Stopwatch }
+import ./key_bytes
 import ./painter
 
 // As much as `ui.run` asks for at a time.
 const read_size = 4096
-
-// `ui.run` offers a key only to what the view last listened for, and the report may have come due
-// since. This says that the window has the focus, which does nothing but run the view. Characters
-// go without it, since they have to be quick, and none does anything in the report.
-const nudge = "\x1b[I"
 
 // The keys that one read of the terminal gave, and when by the game's clock.
 data Arrival { input: ScreenIo.read, at: Now }
@@ -182,8 +178,7 @@ fn drop_input_until_back(changes: tasks.Notify) {
 fn pass_on_keys(edit parser: tui.InputParser) {
   var keys = List<u8>()
   while parser.next() is some(event) {
-    if event is not :key(:char(_), :plain) | :paste(_) | :unknown(_) { keys.extend(nudge) }
-    keys.extend(unmistakable(event, parser.last_bytes()))
+    key_bytes.add(edit keys, event, parser.last_bytes())
     if event is :key(:char('z'), :ctrl) {
       Input.add_and_stop(keys)
       parser = new_parser()
@@ -192,16 +187,4 @@ fn pass_on_keys(edit parser: tui.InputParser) {
   }
 
   if not keys.is_empty() { Input.add(:bytes(keys)) }
-}
-
-// `ui.run` parses the input again, at its own pace. So it's given only bytes that mean the same
-// whatever follows them, and however soon.
-fn unmistakable(event: tui.Event, sent: [u8]) -> [u8] {
-  match event {
-    :key(:escape, :plain) => "\x1b[27u".bytes  // as kitty's keyboard protocol spells it
-
-    // The game has no use for these, and some look like the start of a longer key.
-    :key(:char(_), :alt) | :unknown(_) | :paste(_) => []
-    else => sent
-  }
 }
