@@ -1,4 +1,4 @@
-// Ctrl-Z: first under a shell, then with none, and then with either.
+// First under a shell, then with none, and then with either.
 import sim
 import extra/term_ui as ui
 import /test/screen_text { squeeze }
