@@ -102,7 +102,7 @@ pub fn Heat.strike(edit self, key: Char, now: Now) {
       and 0s <= zero <= pause_start
       and (old @race).status() == :walking {
     @race.footfalls.size == (old @race).footfalls.size + 1
-      and @race.last_time() == pause_start - zero
+      and @race.last_time() == (old self).time(now)
       and every later: Now {
         if later.game >= now.game and @race.status() == :walking {
           @time(later) == @race.last_time() + (later.game - now.game)
