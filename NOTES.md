@@ -19,75 +19,67 @@ Each holds in all three leagues.
     replaced by a faster one, even if a game is killed while saving.
 11. Two games that share a book never lose each other's records or counts.
 12. A file that the game can't read as a book is never changed.
-13. Time spent paused never counts in my time or my words a minute, and no rival moves during it.
-    From Ctrl-Z until I'm back, no time counts and nobody moves.
-14. A race in which I paused, or that stood still after the gun, never sets a record.
-15. A slow terminal or a screen that's behind never changes what my keys do.
-16. No key that I type while Ctrl-Z has the clock stopped is a footfall, gives up the race or ends a
+13. While Tab or Ctrl-Z has the clock stopped, nobody moves, and no time counts in my time or my words a
+    minute. No key that I type while Ctrl-Z has it stopped is a footfall, gives up the race or ends a
     pause, then or later.
+14. A race whose clock I stopped between the gun and my last key never sets a record.
+15. A slow terminal or a screen that's behind never changes what my keys do, or when they count.
 
 ## Other rules
-- The gun goes three seconds after Enter, and keys before it are ignored.
-- "Much faster" is more than four times as fast in Club, three times in County and twice in Olympic,
-  as the median of the last nine gaps between keystrokes. Nothing else in the judging differs.
-- On the race's chart, a key on the beat fills one row, and the league's fastest legal key fills two.
-- After a finish in Club or County, the report says what the next league's judges would have made of
-  the same keys against the same rivals.
-- The wait after the gun isn't one of those gaps. It counts in the time, the words a minute and the
-  place, and the rivals leave at the gun.
-- The rhythm takes five gaps to set, so the first six keystrokes can't be bursts. A sprint that's kept
-  up becomes the new rhythm after five keys.
-- Every keystroke is a footfall, so a wrong key can be a burst, and helps to set the rhythm.
-- A race has no top speed.
-- Ctrl-Z stops the clock and the rivals when I press it, however late the shell appears. Until the game
-  is resumed it ignores every key, even Esc, Ctrl-C and another Ctrl-Z, so one `fg` brings me back. Keys
-  that the shell left unread are ignored too. A race that Tab paused stays paused.
-- Where the game can't be suspended, Ctrl-Z stops the clock for about a second, and the game then goes on
-  by itself. It ignores every key of that second, except that Ctrl-C may quit. A key that comes just as
-  it goes on may be counted or ignored.
-- SIGQUIT ends the game, but not while Ctrl-Z has the clock stopped, when it may be a typed Ctrl-\.
-- Tab pauses from the gun to the end of the race, and the screen offers it only while it would. The next
-  character ends the pause, as a footfall at the time where the clock stopped. Esc, Ctrl-C and Ctrl-Z
-  still work in a pause, and nothing else does.
-- After any pause, by Tab, Ctrl-Z or both, my next key is a burst only if it's too fast with all the time
-  away counted. That time stays off the clock, and out of the rhythm that later keys are held to.
-- "PAUSED: type to go on" takes the place of the line that says who's watching. In a window of under 70
-  columns, the race doesn't mention Tab, to leave room for the clock.
-- Keys are timed as they arrive, in a window of any size. If they come faster than the game can draw
-  them, the screen falls behind, and catches up.
+These are the ones that neither SPEC.md nor README.md gives.
+
+**Keys**
+- Keys before the gun are ignored. The rivals leave at the gun, and the wait for my first key counts in my
+  time, my words a minute and my place.
+- Every character is a footfall, so a wrong one can be a burst. Capitals and punctuation have to match.
+  Backspace, other keys that aren't characters, and anything that the terminal marks as a paste aren't
+  footfalls.
 - Esc is a key of its own if nothing arrives in the next 50 ms. Otherwise it begins an arrow or an Alt
-  key, and those aren't Esc or footfalls.
-- Capitals and punctuation have to match. Backspace, other keys that aren't characters, and anything
-  that the terminal marks as a paste aren't footfalls.
-- A keystroke is judged where the walker stood as it was struck.
+  key, and those aren't Esc or footfalls. Once the race is over, Esc goes to the lobby, and the result
+  stands.
+- Tab pauses only from the gun to the end of the race. Esc, Ctrl-C and Ctrl-Z still work in a pause, and
+  only a character ends it.
+- A second Ctrl-Z before the game is back is ignored like any key, so one `fg` is enough. With no shell, a
+  key that comes just as the game goes on may be counted or ignored.
+- SIGQUIT ends the game, except while Ctrl-Z has the clock stopped, when it may be a typed Ctrl-\.
+
+**Judging**
+- The leagues differ only in how fast a burst is. A sprint that's kept up becomes the new rhythm after five
+  keys.
+- A keystroke is judged where the walker stood as it was struck. A judge looks 45 degrees to either side,
+  at most one faces me at a time, and each warns at the first burst that they see.
+- A third warning on the last key disqualifies. A dead heat goes to the player. A disqualified player is
+  listed last, with no time.
+- Rivals aren't judged, and don't get in each other's way. They leave the track as they finish.
+- After a finish or a disqualification, the rivals' pace becomes 95% of the player's, within 5 to 300.
+  Only a finish moves on to the next passage, and giving up changes neither.
+
+**Screens**
+- On the race's chart, a key on the beat fills one row, and the league's fastest legal key fills two.
 - A burst is announced for two seconds of the race clock, or until the next. Only another warning
   replaces a warning.
-- A third warning on the last key disqualifies. A dead heat goes to the player.
-- Rivals aren't judged, and don't get in each other's way. They leave the track as they finish.
+- The race offers Tab only while it would pause. "PAUSED: type to go on" takes the place of the line that
+  says who's watching.
+- In a window of under 70 columns, the race doesn't mention Tab. Under 72, it has no chart, and the
+  report's results take the passage's place. In a short window, the report cuts the passage to keep the
+  results and the words.
+- A screen that's behind catches up. If the terminal falls far behind, frames are skipped until it does.
 - A rushed space or punctuation mark is reported with the word before it, and a rushed wrong key with
-  the word that was due. A word that two judges warn is listed once for each.
-- In a short window, the report cuts the passage to keep the results and the words. In one of under
-  72 columns, the results take the passage's place, to make room for the verdicts.
-- After a finish or a disqualification, the rivals' pace becomes 95% of the player's, within 5 to 300.
-  A finish also moves on to the next passage. Giving up changes neither. Once the race is over, Esc
-  goes to the lobby, and the result stands.
-- A terminal that's slow to take the screen doesn't change when a key counts. If it falls far behind,
-  frames are skipped until it catches up.
-- The report and the book show hundredths of a second, cut and not rounded, and records are compared
-  by those. A tie leaves the old record. The race's own clock shows tenths.
-- A finish sets no record if I pressed Tab or Ctrl-Z between the gun and my last key, if more than one
-  keystroke in ten was wrong, or if the report shows over 300 words a minute. The report gives every
-  reason that applies, with one "paused" for either key or both. Ctrl-Z counts even where the game can't
-  be suspended.
-- A record belongs to the passage's exact text, so a passage that's reworded starts with none.
+  the word that was due. A word that two judges warn is listed once for each, and one in which a judge saw
+  a burst is never listed as hidden or unwatched.
+- The race's clock shows tenths of a second. The report and the book show hundredths, cut and not rounded.
+- The report gives every reason that a finish set no record, with one "paused" for Tab, Ctrl-Z or both.
+
+**The book**
+- Records are compared by their hundredths, and a tie leaves the old one. A record belongs to the
+  passage's exact text, so a passage that's reworded starts with none.
 - A word counts once for each finish or disqualification in which it tempted me, in lower case.
-- The book is saved as a race ends, with the league, passage and pace that the lobby will offer next.
-  Giving up, or changing my choice in the lobby, saves nothing.
-- A game reads the book when it starts and when a race ends, and sees another game's results then.
-- A result that can't be saved isn't kept for later, and the next race tries the file again. If the
-  book can't even be read, the report makes no comparison with a record.
-- The lobby says from the start if the book can't be read or saved, and starting the game never changes
-  a book. A full disk shows only once a save has failed. So, outside Linux, may another user's book in a
-  folder such as /tmp, where only its owner may replace it.
-- A save gives up if another game holds the file for three seconds.
-- A book that has been edited by hand counts as damaged. The folder for `--book` has to exist.
+- A save includes the league, passage and pace that the lobby will offer next. Starting the game, changing
+  my choice in the lobby, or giving up never changes a book.
+- A game reads the book when it starts and when a race ends, and sees another game's results then. The
+  lobby says from the start if the book can't be read or saved.
+- A save gives up if another game holds the file for three seconds. A result that can't be saved isn't
+  kept for later, and the next race tries the file again. If the book can't even be read, the report
+  makes no comparison with a record.
+- An empty file is a new book, and one that has been edited by hand counts as damaged. The folder for
+  `--book` has to exist.
